@@ -1,0 +1,82 @@
+const edge_id = 1
+const other_edge_id = 2
+const phone_id = 3
+
+const first_slot = Slot { number: 0, round: 0 }
+const first_token = Token { slot: first_slot, count: 3 }
+
+fn phone_with(taps: Int) -> Node {
+  var phone = Node(phone_id, :phone)
+  for _ in 0..taps { phone.tap() }
+  phone
+}
+
+// Delivers a message and each reply in turn, with no faults.
+fn converse(edit sender: Node, edit server: Node, first: Body) {
+  var body = first
+  loop {
+    answer = server.receive(sender.id, body) else return
+    body = sender.receive(server.id, answer) else return
+  }
+}
+
+test "a handover moves the count, and both sides forget it" {
+  var phone = phone_with(3), edge = Node(edge_id, :edge)
+  expect phone.requests(edge_id).has(Message { from: phone_id, to: edge_id, body: :offer(0) })
+  expect edge.receive(phone_id, :offer(0)) == :slot(first_slot)
+  expect phone.receive(edge_id, :slot(first_slot)) == :token(first_token)
+  expect phone.held == 0 and not phone.has_handed_over()
+  expect edge.receive(phone_id, :token(first_token)) == :taken(first_slot)
+  expect phone.receive(edge_id, :taken(first_slot)) is none
+  expect edge.held == 3 and edge.slots.is_empty() and phone.has_handed_over()
+  expect phone.reminders().is_empty() and edge.reminders().is_empty()
+}
+
+test "a repeated token is confirmed again, but not counted again" {
+  var phone = phone_with(3), edge = Node(edge_id, :edge)
+  converse(edit phone, edit edge, :offer(0))
+
+  // Not even when a stale offer has opened a slot for the same round.
+  _ = edge.receive(phone_id, :offer(0))
+  expect edge.receive(phone_id, :token(first_token)) == :taken(first_slot)
+  expect edge.held == 3
+}
+
+test "a slot that a stale offer opened is declined and forgotten" {
+  var phone = phone_with(3), edge = Node(edge_id, :edge)
+  converse(edit phone, edit edge, :offer(0))
+  phone.tap()
+  converse(edit phone, edit edge, :offer(0))
+  expect edge.held == 3 and phone.held == 1 and edge.slots.is_empty()
+}
+
+test "a token is kept and sent again until its own slot is confirmed by its own server" {
+  var phone = phone_with(3)
+  _ = phone.receive(edge_id, :slot(first_slot))
+  phone.tap()
+  expect phone.receive(edge_id, :slot(first_slot)) == :token(first_token)
+
+  _ = phone.receive(other_edge_id, :taken(first_slot))
+  _ = phone.receive(edge_id, :taken(Slot { number: 1, round: 0 }))
+  expect phone.reminders() == [Message { from: phone_id, to: edge_id, body: :token(first_token) }]
+  expect phone.held == 1
+}
+
+test "when two edges open a slot for the same taps, only one gets them" {
+  var phone = phone_with(3), edge = Node(edge_id, :edge), other = Node(other_edge_id, :edge)
+  _ = edge.receive(phone_id, :offer(0))
+  converse(edit phone, edit other, :offer(0))
+
+  expect edge.reminders() == [Message { from: edge_id, to: phone_id, body: :slot(first_slot) }]
+  expect phone.receive(edge_id, :slot(first_slot)) == :declined(first_slot)
+  _ = edge.receive(phone_id, :declined(first_slot))
+  expect other.held == 3 and edge.held == 0 and edge.slots.is_empty()
+}
+
+test "a token for a silent edge doesn't hold up later taps" {
+  var phone = phone_with(3), other = Node(other_edge_id, :edge)
+  _ = phone.receive(edge_id, :slot(first_slot))
+  phone.tap()
+  converse(edit phone, edit other, :offer(1))
+  expect other.held == 1 and phone.tokens.get(edge_id) == first_token
+}
