@@ -25,6 +25,9 @@ pub type Body =
   | token(Token)         // The sender has put its taps in this token.
   | taken(Slot)          // The server has added the count of this slot's token.
   | declined(Slot)       // The sender has no token for this slot, and will never make one.
+  | ask_total            // The sender wants a total to display.
+  | total(Count)         // At least this many taps have reached the server's tier.
+  | root_count(Count)    // This root has taken this many taps itself.
 
 pub data Message { from: Id, to: Id, body: Body }
 
@@ -37,11 +40,24 @@ pub type Node {
   pub readonly tokens: Map<Id, Token> = Map(),  // by server
   pub readonly next_slot: Count = 0,
   pub readonly slots: Map<Id, Slot> = Map(),  // by sender
+  pub readonly shown: Count = 0,              // the total that it displays
+  // What a root has heard of each other root's count, by id. This alone doesn't have to be saved.
+  pub readonly root_counts: List<Count> = [],
 }
 
-pub fn Node.new(id: Id, tier: Tier) -> Node { Node { id, tier } }
+pub fn Node.phone(id: Id) -> Node { Node { id, tier: :phone } }
 
-pub fn Node.tap(edit self) { @held += 1 }
+pub fn Node.edge(id: Id) -> Node { Node { id, tier: :edge } }
+
+// The roots have the ids from 0 to `roots - 1`.
+pub fn Node.root(id: Id, roots: Size) -> Node {
+  Node { id, tier: :root, root_counts: List.filled(roots, 0) }
+}
+
+pub fn Node.tap(edit self) { @gain(1) }
+
+// Drops what wasn't saved.
+pub fn Node.restart(edit self) { @root_counts = List.filled(@root_counts.size, 0) }
 
 // Whether it has handed over all of its taps, and knows that they were taken.
 pub fn Node.has_handed_over(self) -> Bool { @held == 0 and @tokens.is_empty() }
@@ -52,7 +68,7 @@ pub fn Node.receive(edit self, from: Id, body: Body) -> Body? {
     :offer(round) => :slot(@open_slot(from, round))
     :slot(slot) => @answer_slot(from, slot)
     :token(token) => {
-      if @close_slot(from, token.slot) { @held += token.count }
+      if @close_slot(from, token.slot) { @gain(token.count) }
 
       // If the slot was closed already, an earlier copy of this token closed it.
       :taken(token.slot)
@@ -65,8 +81,27 @@ pub fn Node.receive(edit self, from: Id, body: Body) -> Body? {
       _ = @close_slot(from, slot)
       none
     }
+    :ask_total => :total(@shown)
+    :total(above) => {
+      @show_at_least(above + @held)
+      none
+    }
+    :root_count(count) => {
+      @root_counts[from] = max(@root_counts[from], count)
+      @show_at_least(@root_counts.sum() + @held)
+      none
+    }
   }
 }
+
+// These taps are new to this tier, so no total that the node has heard can include them.
+fn Node.gain(edit self, count: Count) {
+  @held += count
+  @shown += count
+}
+
+// The total mustn't include the node's tokens, which a server may have counted already.
+fn Node.show_at_least(edit self, total: Count) { @shown = max(@shown, total) }
 
 // A slot that's open is never replaced, since its token may be on the way.
 fn Node.open_slot(edit self, sender: Id, round: Count) -> Slot {
@@ -101,8 +136,14 @@ pub fn Node.reminders(self) -> List<Message> {
     + @slots.map((to, slot) => Message { from: @id, to, body: :slot(slot) })
 }
 
-// What a phone or an edge sends now and then to the server that it's using.
-pub fn Node.requests(self, server: Id) -> List<Message> {
-  if @held == 0 or @tokens.has(server) { return [] }
-  [Message { from: @id, to: server, body: :offer(@round) }]
+// What a node sends now and then to a peer. A phone's peer is the edge that it's using, an edge's
+// is the root that it's using, and a root's peers are all the other roots.
+pub fn Node.requests(self, peer: Id) -> List<Message> {
+  if @tier == :root {
+    return [Message { from: @id, to: peer, body: :root_count(@held) }]
+  }
+
+  ask = Message { from: @id, to: peer, body: :ask_total }
+  if @held == 0 or @tokens.has(peer) { return [ask] }
+  [Message { from: @id, to: peer, body: :offer(@round) }, ask]
 }

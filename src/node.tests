@@ -6,7 +6,7 @@ const first_slot = Slot { number: 0, round: 0 }
 const first_token = Token { slot: first_slot, count: 3 }
 
 fn phone_with(taps: Int) -> Node {
-  var phone = Node(phone_id, :phone)
+  var phone = Node.phone(phone_id)
   for _ in 0..taps { phone.tap() }
   phone
 }
@@ -21,7 +21,7 @@ fn converse(edit sender: Node, edit server: Node, first: Body) {
 }
 
 test "a handover moves the count, and both sides forget it" {
-  var phone = phone_with(3), edge = Node(edge_id, :edge)
+  var phone = phone_with(3), edge = Node.edge(edge_id)
   expect phone.requests(edge_id).has(Message { from: phone_id, to: edge_id, body: :offer(0) })
   expect edge.receive(phone_id, :offer(0)) == :slot(first_slot)
   expect phone.receive(edge_id, :slot(first_slot)) == :token(first_token)
@@ -33,7 +33,7 @@ test "a handover moves the count, and both sides forget it" {
 }
 
 test "a repeated token is confirmed again, but not counted again" {
-  var phone = phone_with(3), edge = Node(edge_id, :edge)
+  var phone = phone_with(3), edge = Node.edge(edge_id)
   converse(edit phone, edit edge, :offer(0))
 
   // Not even when a stale offer has opened a slot for the same round.
@@ -43,7 +43,7 @@ test "a repeated token is confirmed again, but not counted again" {
 }
 
 test "a slot that a stale offer opened is declined and forgotten" {
-  var phone = phone_with(3), edge = Node(edge_id, :edge)
+  var phone = phone_with(3), edge = Node.edge(edge_id)
   converse(edit phone, edit edge, :offer(0))
   phone.tap()
   converse(edit phone, edit edge, :offer(0))
@@ -63,7 +63,7 @@ test "a token is kept and sent again until its own slot is confirmed by its own 
 }
 
 test "when two edges open a slot for the same taps, only one gets them" {
-  var phone = phone_with(3), edge = Node(edge_id, :edge), other = Node(other_edge_id, :edge)
+  var phone = phone_with(3), edge = Node.edge(edge_id), other = Node.edge(other_edge_id)
   _ = edge.receive(phone_id, :offer(0))
   converse(edit phone, edit other, :offer(0))
 
@@ -74,9 +74,54 @@ test "when two edges open a slot for the same taps, only one gets them" {
 }
 
 test "a token for a silent edge doesn't hold up later taps" {
-  var phone = phone_with(3), other = Node(other_edge_id, :edge)
+  var phone = phone_with(3), other = Node.edge(other_edge_id)
   _ = phone.receive(edge_id, :slot(first_slot))
   phone.tap()
   converse(edit phone, edit other, :offer(1))
   expect other.held == 1 and phone.tokens.get(edge_id) == first_token
+}
+
+test "a phone shows its own taps at once, on top of the edge's total" {
+  var phone = phone_with(3)
+  expect phone.shown == 3
+  _ = phone.receive(edge_id, :total(100))
+  phone.tap()
+  expect phone.shown == 104
+}
+
+test "a late or lagging total doesn't lower the display" {
+  var phone = phone_with(0)
+  _ = phone.receive(edge_id, :total(100))
+  _ = phone.receive(other_edge_id, :total(40))
+  expect phone.shown == 100
+}
+
+test "a token that was taken but not yet confirmed isn't shown twice" {
+  var phone = phone_with(3), edge = Node.edge(edge_id)
+  _ = edge.receive(phone_id, :offer(0))
+  _ = phone.receive(edge_id, :slot(first_slot))
+  _ = edge.receive(phone_id, :token(first_token))
+  converse(edit phone, edit edge, :ask_total)
+  expect edge.shown == 3 and phone.shown == 3
+}
+
+test "a root shows its own count and the highest that it has heard from each other root" {
+  var phone = phone_with(3), root = Node.root(0, 3)
+  converse(edit phone, edit root, :offer(0))
+  for (from, count) in [(1, 20), (1, 10), (2, 100), (2, 100)] {
+    _ = root.receive(from, :root_count(count))
+  }
+
+  expect root.shown == 123
+  expect root.requests(1) == [Message { from: 0, to: 1, body: :root_count(3) }]
+}
+
+test "a root's display survives a restart, and catches up after it" {
+  var root = Node.root(0, 3)
+  _ = root.receive(1, :root_count(20))
+  root.restart()
+  _ = root.receive(2, :root_count(5))
+  expect root.shown == 20
+  _ = root.receive(1, :root_count(20))
+  expect root.shown == 25
 }
