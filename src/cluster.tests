@@ -1,0 +1,98 @@
+import random
+
+// Two of each, so that steps often meet: roots 0 and 1, edges 2 and 3, and phones 4 and 5.
+const node_count = 6
+
+fn peer_of(id: Id, choice: Int) -> Id {
+  if id < 2 { 1 - id } else if id < 4 { choice } else { 2 + choice }
+}
+
+// Follows each tap by its own number, from what the nodes send and how their counts change. It
+// knows nothing of when a node should fill or take a token.
+type Audit {
+  taps: Size = 0,
+  at_node: List<List<Int>> = List.filled(node_count, List<Int>()),
+  in_token: Map<(Id, Int), List<Int>> = Map(),  // by server and slot number, until it's taken
+}
+
+fn Audit.tap(edit self, phone: Id) {
+  @at_node[phone].push(@taps)
+  @taps += 1
+}
+
+fn Audit.follow(edit self, message: Message, before: Node, after: Node) {
+  for server, token in after.tokens {
+    if before.tokens.get(server) != token {
+      taps = replace(edit @at_node[after.id], [])
+      expect token.count == taps.size
+      expect @in_token.put((server, token.slot.number), taps) is none
+    }
+  }
+
+  if after.held > before.held {
+    :token(token) = message.body else panic("taps came from nowhere")
+    taps = @in_token.swap_remove((after.id, token.slot.number)) else panic("counted twice")
+    @at_node[after.id].append(taps)
+  }
+
+  // A token is only forgotten once its taps were taken.
+  for server, token in before.tokens {
+    if after.tokens.get(server) != token { expect not @in_token.has((server, token.slot.number)) }
+  }
+}
+
+type Trial { cluster: Cluster = Cluster(2, 2, 2), audit: Audit = Audit {} }
+
+fn Trial.deliver(edit self, packet: PacketId) {
+  message = @cluster.wire[packet]
+  before = copy @cluster.nodes[message.to]
+  @cluster.deliver(packet)
+  @audit.follow(message, before, @cluster.nodes[message.to])
+}
+
+fn Trial.take_random_step(edit self, edit rng: random.Rng) {
+  before = copy @cluster.nodes
+  id = rng.below(node_count)
+  match (rng.below(20), rng.choice(@cluster.wire.keys())) {
+    (0..=1, _) => {
+      phone = 4 + rng.below(2)
+      @cluster.tap(phone)
+      @audit.tap(phone)
+    }
+    (2, _) => @cluster.restart(id)
+    (3..=5, _) => @cluster.send_requests(id, peer_of(id, rng.below(2)))
+    (6, _) => @cluster.send_reminders(id)
+    (7, some(packet)) => @cluster.lose(packet)
+    (8..=9, some(packet)) => _ = @cluster.repeat(packet)
+    (_, some(packet)) => @deliver(packet)
+    (_, none) => {}
+  }
+
+  for node in @cluster.nodes {
+    expect node.held == @audit.at_node[node.id].size
+    expect before[node.id].shown <= node.shown <= @audit.taps
+  }
+}
+
+// Lets every node speak once, from the phones up, and delivers everything.
+fn Trial.run_without_faults(edit self) {
+  for id in reverse 0..node_count {
+    @cluster.send_reminders(id)
+    @cluster.send_requests(id, peer_of(id, 0))
+    while @cluster.wire.keys().first() is some(packet) { @deliver(packet) }
+  }
+}
+
+test "whatever the network does, each tap ends up at one root and nothing is left" (seed: u32) {
+  var trial = Trial {}, rng = random.new(seed)
+  for _ in 0..600 { trial.take_random_step(edit rng) }
+  for _ in 0..5 { trial.run_without_faults() }
+
+  taps = trial.audit.taps
+  at_roots = trial.audit.at_node[0] + trial.audit.at_node[1]
+  expect at_roots.sorted() == List.filled_by(taps, tap => tap)
+  expect trial.cluster.made == taps and trial.cluster.counted() == taps
+  for node in trial.cluster.nodes {
+    expect node.shown == taps and node.slots.is_empty() and node.tokens.is_empty()
+  }
+}
