@@ -1,6 +1,7 @@
 // All the nodes, and the messages on the wire between them. There's no time or chance here. A
 // caller decides what happens next, in any order that it likes.
 import ./node { Count, Id, Message, Node, Tier }
+import ./promises { are_consistent, is_true_message }
 
 pub type PacketId = Int
 
@@ -12,6 +13,8 @@ pub type Cluster {
   // Packets are numbered in the order that they're sent.
   pub readonly next_packet: PacketId = 0,
 }
+  claim are_consistent(@nodes)
+  claim every _, message in @wire { is_true_message(message, @nodes) }
 
 pub fn Cluster.new(roots: Size, edges: Size, phones: Size) -> Cluster {
   nodes = List.filled_by(roots + edges + phones, id => {
@@ -85,6 +88,8 @@ pub fn Cluster.repeat(edit self, packet: PacketId) -> PacketId {
 }
 
 fn Cluster.send(edit self, message: Message) {
+  proved require is_true_message(message, @nodes)
+
   @wire[@next_packet] = message
   @next_packet += 1
 }
