@@ -2,6 +2,9 @@
 // caller decides what happens next, in any order that it likes.
 import ./node { Count, Id, Message, Node, Tier }
 import ./promises { are_consistent, is_true_message }
+import ./tally {
+  reached, reached_after_step, reached_roots, reached_is_ordered, reached_when_handed_over,
+}
 
 pub type PacketId = Int
 
@@ -13,8 +16,12 @@ pub type Cluster {
   // Packets are numbered in the order that they're sent.
   pub readonly next_packet: PacketId = 0,
 }
+  claim @roots <= @nodes.size and every id, node in @nodes { (node.tier == :root) == (id < @roots) }
   claim are_consistent(@nodes)
   claim every _, message in @wire { is_true_message(message, @nodes) }
+  // Every tap is in exactly one place: held by a node, or in a token that hasn't been taken.
+  claim reached(:phone, @nodes) == @made
+  claim every method except [tap] { @made == old @made }
 
 pub fn Cluster.new(roots: Size, edges: Size, phones: Size) -> Cluster {
   nodes = List.filled_by(roots + edges + phones, id => {
@@ -38,6 +45,7 @@ table peer_tier(tier: Tier) -> Tier {
 
 pub fn Cluster.tap(edit self, phone: Id) {
   require phone < @nodes.size and @nodes[phone].tier == :phone
+  claim @made == old @made + 1
 
   @nodes[phone].tap()
   @made += 1
@@ -68,9 +76,10 @@ pub fn Cluster.deliver(edit self, packet: PacketId) {
 
   message = @wire[packet]
   @lose(packet)
-  if @nodes[message.to].receive(message.from, message.body) is some(body) {
-    @send(Message { from: message.to, to: message.from, body })
-  }
+  spec before = @nodes
+  reply = @nodes[message.to].receive(message.from, message.body)
+  proof reached_after_step(:phone, before, @nodes, message.to, message.from)
+  if reply is some(body) { @send(Message { from: message.to, to: message.from, body }) }
 }
 
 pub fn Cluster.lose(edit self, packet: PacketId) {
@@ -95,4 +104,13 @@ fn Cluster.send(edit self, message: Message) {
 }
 
 // The taps that have reached the roots.
-pub fn Cluster.counted(self) -> Int { @nodes[..@roots].sum(root => root.held) }
+pub fn Cluster.counted(self) -> Int {
+  // No tap is counted twice, and none is lost once every handover is complete.
+  claim result <= @made
+  claim if every node in @nodes[@roots..] { node.has_handed_over() } { result == @made }
+
+  proof reached_roots(@nodes, @roots)
+  proof reached_is_ordered(@nodes)
+  proof reached_when_handed_over(@nodes)
+  @nodes[..@roots].sum(root => root.held)
+}
