@@ -1,7 +1,7 @@
 // All the nodes, and the messages on the wire between them. There's no time or chance here. A
 // caller decides what happens next, in any order that it likes.
 import ./node { Count, Id, Message, Node, Tier }
-import ./promises { are_consistent, is_true_message }
+import ./promises { are_consistent, is_open, is_true_message }
 import ./tally {
   reached, reached_after_step, reached_roots, reached_is_ordered, reached_when_handed_over,
 }
@@ -22,6 +22,21 @@ pub type Cluster {
   // Every tap is in exactly one place: held by a node, or in a token that hasn't been taken.
   claim reached(:phone, @nodes) == @made
   claim every method except [tap] { @made == old @made }
+  claim every method { forgets_only_what_was_taken(old @nodes, @nodes) }
+
+// A token stays as it is for as long as its slot is open. Its slot closes only in a step that adds
+// the token's count to what the server holds.
+spec fn forgets_only_what_was_taken(before: [Node], after: [Node]) -> Bool {
+  before.size == after.size and every id, sender in before {
+    every server, token in sender.tokens {
+      if server < before.size and is_open(token.slot, before[server], sender) {
+        after[id].tokens.get(server) == token
+          and (is_open(token.slot, after[server], after[id])
+            or after[server].held == before[server].held + token.count)
+      }
+    }
+  }
+}
 
 pub fn Cluster.new(roots: Size, edges: Size, phones: Size) -> Cluster {
   nodes = List.filled_by(roots + edges + phones, id => {

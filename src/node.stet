@@ -64,6 +64,23 @@ pub fn Node.has_handed_over(self) -> Bool { @held == 0 and @tokens.is_empty() }
 
 // Returns the reply, if there is one.
 pub fn Node.receive(edit self, from: Id, body: Body) -> Body? {
+  // A token is forgotten exactly when its own server says that its own slot was taken.
+  claim every server, token in old @tokens {
+    is_confirmed = from == server and body == :taken(token.slot)
+    @tokens.get(server) == if is_confirmed { none } else { token }
+  }
+
+  // A token for an open slot is always counted, and the server then has no entry for its sender.
+  claim if body is :token(token) and (old @slots).get(from) == token.slot {
+    @held == old @held + token.count and not @slots.has(from) and result == :taken(token.slot)
+  }
+
+  // Declining a slot removes the entry too, and nothing but an offer makes one.
+  claim if body is :declined(slot) and (old @slots).get(from) == slot { not @slots.has(from) }
+  claim every sender, _ in @slots {
+    (old @slots).has(sender) or (sender == from and body is :offer(_))
+  }
+
   match body {
     :offer(round) => :slot(@open_slot(from, round))
     :slot(slot) => @answer_slot(from, slot)
