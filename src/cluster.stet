@@ -2,9 +2,7 @@
 // caller decides what happens next, in any order that it likes.
 import ./node { Count, Id, Message, Node, Tier }
 import ./promises { are_consistent, is_open, is_true_message }
-import ./tally {
-  reached, reached_after_step, reached_roots, reached_is_ordered, reached_when_handed_over,
-}
+import ./tally { knows_no_more_than_roots_hold, reached }
 
 pub type PacketId = Int
 
@@ -23,6 +21,15 @@ pub type Cluster {
   claim reached(:phone, @nodes) == @made
   claim every method except [tap] { @made == old @made }
   claim every method { forgets_only_what_was_taken(old @nodes, @nodes) }
+  // A displayed total never falls, and never exceeds the taps really made.
+  claim every method {
+    every id, node in old @nodes { @nodes[id].shown >= node.shown }
+  }
+  claim every node in @nodes {
+    node.shown <= reached(node.tier, @nodes) and node.shown <= @made
+  }
+  claim every _, message in @wire { is_true_total(message, @nodes) }
+  claim every root in @nodes[..@roots] { knows_no_more_than_roots_hold(root, @nodes[..@roots]) }
 
 // A token stays as it is for as long as its slot is open. Its slot closes only in a step that adds
 // the token's count to what the server holds.
@@ -36,6 +43,15 @@ spec fn forgets_only_what_was_taken(before: [Node], after: [Node]) -> Bool {
       }
     }
   }
+}
+
+spec fn is_true_total(message: Message, nodes: [Node]) -> Bool {
+  message.from < nodes.size
+    and if message.body is :total(total) {
+      total <= reached(nodes[message.from].tier, nodes)
+    } else {
+      true
+    }
 }
 
 pub fn Cluster.new(roots: Size, edges: Size, phones: Size) -> Cluster {
@@ -62,7 +78,10 @@ pub fn Cluster.tap(edit self, phone: Id) {
   require phone < @nodes.size and @nodes[phone].tier == :phone
   claim @made == old @made + 1
 
+  spec before = @nodes
   @nodes[phone].tap()
+  proof tally.reached_after_tap(before, @nodes, phone)
+  proof tally.reached_is_ordered(@nodes)
   @made += 1
 }
 
@@ -93,7 +112,16 @@ pub fn Cluster.deliver(edit self, packet: PacketId) {
   @lose(packet)
   spec before = @nodes
   reply = @nodes[message.to].receive(message.from, message.body)
-  proof reached_after_step(:phone, before, @nodes, message.to, message.from)
+  prove are_consistent(@nodes)
+  proof tally.reached_after_step(:phone, before, @nodes, message.to, message.from)
+  proof tally.reached_after_step(:edge, before, @nodes, message.to, message.from)
+  proof tally.reached_after_step(:root, before, @nodes, message.to, message.from)
+  prove every tier: Tier { reached(tier, before) <= reached(tier, @nodes) }
+  proof tally.reached_is_ordered(@nodes)
+  proof tally.reached_covers_held(@nodes, message.to)
+  proof tally.reached_roots(@nodes, @roots)
+  proof if message.to < @roots { tally.root_counts_are_bounded(@nodes[..@roots], message.to) }
+  prove @nodes[message.to].shown <= reached(@nodes[message.to].tier, @nodes)
   if reply is some(body) { @send(Message { from: message.to, to: message.from, body }) }
 }
 
@@ -112,7 +140,7 @@ pub fn Cluster.repeat(edit self, packet: PacketId) -> PacketId {
 }
 
 fn Cluster.send(edit self, message: Message) {
-  proved require is_true_message(message, @nodes)
+  proved require is_true_message(message, @nodes) and is_true_total(message, @nodes)
 
   @wire[@next_packet] = message
   @next_packet += 1
@@ -124,8 +152,8 @@ pub fn Cluster.counted(self) -> Int {
   claim result <= @made
   claim if every node in @nodes[@roots..] { node.has_handed_over() } { result == @made }
 
-  proof reached_roots(@nodes, @roots)
-  proof reached_is_ordered(@nodes)
-  proof reached_when_handed_over(@nodes)
+  proof tally.reached_roots(@nodes, @roots)
+  proof tally.reached_is_ordered(@nodes)
+  proof tally.reached_when_handed_over(@nodes)
   @nodes[..@roots].sum(root => root.held)
 }

@@ -43,6 +43,41 @@ pub proof fn reached_when_handed_over(nodes: [Node]) {
   }
 }
 
+// What a phone or an edge holds hasn't reached the tier above it.
+pub proof fn reached_covers_held(nodes: [Node], id: Id) {
+  require id < nodes.size
+  claim if nodes[id].tier == :phone {
+    reached(:edge, nodes) + nodes[id].held <= reached(:phone, nodes)
+  }
+
+  claim if nodes[id].tier == :edge {
+    reached(:root, nodes) + nodes[id].held <= reached(:edge, nodes)
+  }
+}
+
+// A root's own entry stays 0, since it adds what it holds itself.
+pub spec fn knows_no_more_than_roots_hold(root: Node, roots: [Node]) -> Bool {
+  root.root_counts.size == roots.size and every id, count in root.root_counts {
+    count <= if id == root.id { 0 } else { roots[id].held }
+  }
+}
+
+pub proof fn root_counts_are_bounded(roots: [Node], id: Id) {
+  require id < roots.size and roots[id].id == id and knows_no_more_than_roots_hold(roots[id], roots)
+  claim roots[id].root_counts.sum() + roots[id].held <= roots.sum(root => root.held)
+}
+
+pub proof fn reached_after_tap(before: [Node], after: [Node], id: Id) {
+  require id < before.size and after.size == before.size and before[id].tier == :phone
+  require every i, node in before { i == id or identical(after[i], node) }
+  require after[id].id == before[id].id and after[id].tier == :phone
+  require identical(after[id].tokens, before[id].tokens)
+    and identical(after[id].slots, before[id].slots)
+  claim reached(:phone, after) == reached(:phone, before) + after[id].held - before[id].held
+  claim reached(:edge, after) == reached(:edge, before)
+  claim reached(:root, after) == reached(:root, before)
+}
+
 // The node changed only its own counts, and its slot and token for this one peer.
 pub spec fn only_deals_with(peer: Id, before: Node, after: Node) -> Bool {
   after.id == before.id and after.tier == before.tier and every other: Id {
