@@ -1,8 +1,12 @@
 // What happens in a simulation, for the report and the tests to follow.
-import ./node { Message }
+import ./node { Id, Message }
 
 pub type Event =
   | delivered(Message)
   | lost(Message)
   | repeated(Message)
   | missed(Message)  // One of its two nodes was offline.
+  | arrived(Id)
+  | tapped(Id)
+  | left(Id)
+  | stream_ended

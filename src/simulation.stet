@@ -1,0 +1,156 @@
+// Plays a livestream on a cluster, a tick at a time. Viewers arrive, tap and leave while things go
+// wrong. Once the last tap is made the faults stop, and the run goes on until nothing more can
+// move.
+import random
+import ./cluster { Cluster }
+import ./event { Event }
+import ./network { Conditions, Network, Percent, happens }
+import ./node { Id }
+import ./settings { Settings }
+
+const tap_chance: Percent = 50  // for each viewer and tick
+
+// The machine that a node runs on. Nothing here affects whether the count is right.
+type Host {
+  peer: Id,  // the server that a phone or an edge is using
+  next_reminder: Int,
+}
+
+type Viewer { id: Id, taps_left: Int, lingered: Int = 0 }
+
+pub type Simulation {
+  settings: Settings,
+  rng: random.Rng,
+  network: Network,
+  pub readonly cluster: Cluster,
+  pub readonly now: Int = 0,
+  arrivals: List<Int>,         // the ticks at which the remaining viewers arrive, latest first
+  hosts: List<Host> = [],      // by id, for the servers and the phones that have arrived
+  viewers: List<Viewer> = [],  // those who are watching
+  is_live: Bool = true,
+}
+
+pub fn Simulation.new(settings: Settings) -> Simulation {
+  conditions = Conditions { loss: settings.loss, repeat: settings.repeat, delay: settings.delay }
+  var rng = random.stream(settings.seed, 0)
+  arrivals = List.filled_by(settings.viewers, _ => rng.below(settings.ticks)).sorted().reversed()
+  var simulation = Simulation {
+    settings,
+    rng,
+    network: Network(conditions, random.stream(settings.seed, 1)),
+    cluster: Cluster(settings.roots, settings.edges, settings.viewers),
+    arrivals,
+  }
+
+  for _ in 0..simulation.servers() { _ = simulation.add_host() }
+  simulation
+}
+
+pub fn Simulation.servers(self) -> Size { Int(@settings.roots) + @settings.edges }
+
+pub fn Simulation.watching(self) -> Size { @viewers.size }
+
+pub fn Simulation.is_over(self) -> Bool { @is_settled() and @cluster.wire.is_empty() }
+
+// Runs one tick, and returns what happened in it.
+pub fn Simulation.step(edit self) -> List<Event> {
+  var events = List<Event>()
+  @now += 1
+  @admit_viewers(edit events)
+  @network.deliver(edit @cluster, @now, edit events)
+  @run_viewers(edit events)
+
+  // Settled servers keep quiet, so that the wire can empty. A late message may wake them again.
+  if not @is_settled() {
+    for id in 0..@servers() { @run_host(id) }
+  }
+
+  @network.dispatch(edit @cluster, @now, edit events)
+  if @is_live and @now >= @settings.ticks and @viewers.all(viewer => viewer.taps_left == 0) {
+    @is_live = false
+    @network.heal()
+    events.push(:stream_ended)
+  }
+
+  events
+}
+
+// Whether the viewers have gone, and the servers have nothing left to tell each other.
+fn Simulation.is_settled(self) -> Bool {
+  if @is_live or not @viewers.is_empty() { return false }
+  counted = @cluster.counted()
+  @cluster.nodes[..@servers()].all(server => {
+    is_done = if server.tier == :root { server.slots.is_empty() } else { server.has_handed_over() }
+    is_done and server.shown == counted
+  })
+}
+
+fn Simulation.admit_viewers(edit self, edit events: List<Event>) {
+  while @arrivals.last() is some(tick) and tick < @now {
+    @arrivals.pop()
+    id = @add_host()
+    @viewers.push(Viewer { id, taps_left: @settings.taps })
+    events.push(:arrived(id))
+  }
+}
+
+fn Simulation.run_viewers(edit self, edit events: List<Event>) {
+  for watching in replace(edit @viewers, []) {
+    var viewer = watching
+    if viewer.taps_left > 0 and happens(edit @rng, tap_chance) {
+      viewer.taps_left -= 1
+      @cluster.tap(viewer.id)
+      events.push(:tapped(viewer.id))
+    }
+
+    // A phone stays on for a while, to decline any slots that its stale offers open.
+    if viewer.taps_left == 0 and @cluster.nodes[viewer.id].has_handed_over() {
+      viewer.lingered += 1
+    }
+
+    if viewer.lingered > @settings.linger {
+      @network.disconnect(viewer.id)
+      events.push(:left(viewer.id))
+    } else {
+      @run_host(viewer.id)
+      @viewers.push(viewer)
+    }
+  }
+}
+
+fn Simulation.add_host(edit self) -> Id {
+  id = @hosts.size
+  @hosts.push(@boot(id))
+  id
+}
+
+fn Simulation.boot(edit self, id: Id) -> Host {
+  @network.connect(id)
+  (first, count) = @peers_of(id)
+  Host { peer: first + @rng.below(count), next_reminder: @now }
+}
+
+// The first id and the number of the servers that a node may use.
+fn Simulation.peers_of(self, id: Id) -> (Id, Size) {
+  if @cluster.nodes[id].tier == :phone {
+    (@settings.roots, @settings.edges)
+  } else {
+    (0, @settings.roots)
+  }
+}
+
+// Just over a round trip.
+fn Simulation.reminder_interval(self) -> Int { 2 * Int(@settings.delay) + 1 }
+
+fn Simulation.run_host(edit self, id: Id) {
+  if @now < @hosts[id].next_reminder { return }
+  @hosts[id].next_reminder = @now + @reminder_interval()
+  @cluster.send_reminders(id)
+  if @cluster.nodes[id].tier == :root {
+    for root in 0..@cluster.roots {
+      if root != id { @cluster.send_requests(id, root) }
+    }
+  } else {
+    @cluster.send_requests(id, @hosts[id].peer)
+  }
+}

@@ -1,0 +1,55 @@
+const small = Settings { viewers: 12, taps: 5, edges: 3, roots: 2, ticks: 60 }
+const calm = Settings { ..small, loss: 0, repeat: 0 }
+
+// Runs a whole stream, and checks every display after each tick.
+fn play(settings: Settings) -> (Cluster, List<Event>) {
+  var simulation = Simulation(settings), events = List<Event>(), taps = 0
+  while not simulation.is_over() {
+    before = simulation.cluster.nodes.map(node => node.shown)
+    latest = simulation.step()
+    taps += latest.count(event => event is :tapped(_))
+    events.append(latest)
+    for id, node in simulation.cluster.nodes { expect before[id] <= node.shown <= taps }
+  }
+
+  expect taps == Int(settings.viewers) * settings.taps
+  (simulation.cluster, events)
+}
+
+fn expect_servers_show(cluster: Cluster, total: Int) {
+  expect cluster.counted() == total
+  expect cluster.nodes.all(node => node.tier == :phone or node.shown == total)
+}
+
+test "a calm stream counts every tap, and leaves no bookkeeping" (seed: u64) {
+  (cluster, events) = play(Settings { ..calm, seed })
+  expect_servers_show(cluster, 60)
+  expect cluster.nodes.all(node => node.slots.is_empty() and node.tokens.is_empty())
+  expect events.count(event => event is :left(_)) == 12
+}
+
+type Few = network.Positive where it <= 3
+
+test "a stream counts every tap under any faults" (
+  seed: u64,
+  edges: Few,
+  roots: Few,
+  delay: Few,
+  linger: u8,
+  loss: Percent,
+  repeat: Percent,
+) {
+  (cluster, _) = play(Settings { ..small, seed, edges, roots, delay, linger, loss, repeat })
+  expect_servers_show(cluster, 60)
+  expect cluster.nodes.all(node => node.tokens.is_empty())
+}
+
+test "a stream with no viewers or no taps ends with nothing counted" {
+  (cluster, _) = play(each(Settings { ..small, viewers: 0 }, Settings { ..small, taps: 0 }))
+  expect_servers_show(cluster, 0)
+}
+
+test "the seed decides the run" {
+  expect play(small).1 == play(small).1
+  expect play(small).1 != play(Settings { ..small, seed: 2 }).1
+}
