@@ -3,16 +3,16 @@ import ./network { Percent, Positive }
 
 // Simulates a livestream whose viewers hand their taps to edge servers, and those to roots.
 pub data Settings {
-  viewers: u32 = 5000,      // viewers who come, tap and leave
-  taps: u32 = 20,           // taps that each viewer makes
-  edges: Positive = 8,      // edge servers
-  roots: Positive = 3,      // permanent roots
-  ticks: Positive = 600,    // how long viewers keep arriving
-  linger: u32 = 60,         // how long a phone stays after its last handover
-  delay: Positive = 3,      // the longest that a message takes
-  loss: Percent = 10,       // chance that a message is lost
-  repeat: Percent = 10,     // chance that a message comes twice
-  seed: u64 = 1,            // the same seed gives the same run
+  viewers: u32 = 5000,    // viewers who come, tap and leave
+  taps: u32 = 20,         // taps that each viewer makes
+  edges: Positive = 8,    // edge servers
+  roots: Positive = 3,    // permanent roots
+  ticks: Positive = 600,  // how long viewers keep arriving
+  linger: u32 = 60,       // how long a phone stays after its last handover
+  delay: Positive = 3,    // the longest that a message takes
+  loss: Percent = 10,     // chance that a message is lost
+  repeat: Percent = 10,   // chance that a message comes twice
+  seed: u64 = 1,          // the same seed gives the same run
 }
 
 pub Settings is cli.Cli {
@@ -20,5 +20,5 @@ pub Settings is cli.Cli {
   linger as "--linger TICKS",
   delay as "--delay TICKS",
   loss as "--loss PERCENT",
-  repeat as "--repeat PERCENT",
+  repeat as "--repeat PERCENT"
 }

@@ -1,0 +1,148 @@
+// Follows a simulation, and words its results.
+import unicode
+import ./event { Event }
+import ./node { Node, Tier }
+import ./simulation { Simulation }
+
+// When the timeline reaches this many rows, every other one is dropped. It has to be even.
+const full_timeline = 20
+
+type Figure = (Text, Int)  // a name and a number
+
+// The whole cluster at one tick. Each display is the highest in its tier.
+data Sample {
+  tick: Int,
+  watching: Int,
+  made: Int,
+  counted: Int,
+  root_shows: Int,
+  edge_shows: Int,
+  phone_shows: Int,
+  slots: Int,
+  tokens: Int,
+}
+
+fn Sample.of(simulation: Simulation) -> Sample {
+  nodes = simulation.cluster.nodes
+  Sample {
+    tick: simulation.now,
+    watching: simulation.watching(),
+    made: simulation.cluster.made,
+    counted: simulation.cluster.counted(),
+    root_shows: highest_display(nodes, :root),
+    edge_shows: highest_display(nodes, :edge),
+    phone_shows: highest_display(nodes, :phone),
+    slots: nodes.sum(node => node.slots.size),
+    tokens: nodes.sum(node => node.tokens.size),
+  }
+}
+
+fn highest_display(nodes: [Node], tier: Tier) -> Int {
+  var highest = 0
+  for node in nodes {
+    if node.tier == tier { highest = max(highest, node.shown) }
+  }
+
+  highest
+}
+
+fn sum_over(nodes: [Node], tier: Tier, amount: fn(Node) -> Int) -> Int {
+  nodes.sum(node => if node.tier == tier { amount(node) } else { 0 })
+}
+
+pub type Report {
+  timeline: List<Sample> = [],
+  ticks_per_row: Int = 1,
+  most_edge_slots: Int = 0,
+  delivered: Int = 0,
+  lost: Int = 0,
+  repeated: Int = 0,
+  missed: Int = 0,
+}
+
+pub fn Report.new() -> Report { Report {} }
+
+// Takes note of the tick that has just run.
+pub fn Report.record(edit self, simulation: Simulation, events: [Event]) {
+  for event in events {
+    match event {
+      :delivered(_) => @delivered += 1
+      :lost(_) => @lost += 1
+      :repeated(_) => @repeated += 1
+      :missed(_) => @missed += 1
+      :arrived(_) | :tapped(_) | :left(_) | :stream_ended => {}
+    }
+  }
+
+  servers = simulation.cluster.nodes[..simulation.servers()]
+  @most_edge_slots = max(@most_edge_slots, sum_over(servers, :edge, edge => edge.slots.size))
+  if simulation.now % @ticks_per_row == 0 { @timeline.push(Sample.of(simulation)) }
+  if @timeline.size == full_timeline {
+    @ticks_per_row *= 2
+    interval = @ticks_per_row
+    @timeline.retain(sample => sample.tick % interval == 0)
+  }
+}
+
+pub fn Report.text(self, simulation: Simulation) -> Text {
+  nodes = simulation.cluster.nodes
+  totals: List<Figure> = [
+    ("taps made", simulation.cluster.made),
+    ("counted at the roots", simulation.cluster.counted()),
+  ]
+
+  displays: List<Figure> =
+    nodes[..simulation.cluster.roots].map(root => ("root {root.id}", root.shown))
+  bookkeeping: List<Figure> = [
+    ("slots at edges", sum_over(nodes, :edge, edge => edge.slots.size)),
+    ("most slots at edges at once", @most_edge_slots),
+    ("slots at roots", sum_over(nodes, :root, root => root.slots.size)),
+    ("tokens at edges", sum_over(nodes, :edge, edge => edge.tokens.size)),
+    ("tokens on phones", sum_over(nodes, :phone, phone => phone.tokens.size)),
+  ]
+
+  faults: List<Figure> = [
+    ("messages delivered", @delivered),
+    ("messages lost", @lost),
+    ("messages repeated", @repeated),
+    ("messages to or from offline nodes", @missed),
+  ]
+
+  [
+    @timeline_text(Sample.of(simulation)),
+    section("Totals", totals),
+    section("Displays", displays),
+    section("Leftover bookkeeping", bookkeeping),
+    section("Traffic and faults", faults),
+  ].join("\n")
+}
+
+fn Report.timeline_text(self, last: Sample) -> Text {
+  headings: List<Text> = [
+    "tick", "watching", "made", "counted", "root shows", "edge shows", "phone shows", "slots",
+    "tokens",
+  ]
+
+  samples = @timeline.filter(sample => sample.tick < last.tick) + [last]
+  rows = samples.map(row => {
+    [
+      row.tick,
+      row.watching,
+      row.made,
+      row.counted,
+      row.root_shows,
+      row.edge_shows,
+      row.phone_shows,
+      row.slots,
+      row.tokens,
+    ].map(number => number.with_commas())
+  })
+
+  unicode.format_table([headings] + rows, List.filled(headings.size, unicode.Align.right))
+}
+
+fn section(title: Str, figures: [Figure]) -> Text {
+  lines =
+    figures.map(((name, number)) => "  {name.pad_end(34)} {number.with_commas().pad_start(13)}\n")
+  "{title}\n{lines.join("")}"
+}
