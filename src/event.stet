@@ -9,4 +9,6 @@ pub type Event =
   | arrived(Id)
   | tapped(Id)
   | left(Id)
+  | crashed(Id)
+  | restarted(Id)
   | stream_ended

@@ -58,6 +58,7 @@ pub type Report {
   lost: Int = 0,
   repeated: Int = 0,
   missed: Int = 0,
+  crashes: Int = 0,
 }
 
 pub fn Report.new() -> Report { Report {} }
@@ -70,7 +71,8 @@ pub fn Report.record(edit self, simulation: Simulation, events: [Event]) {
       :lost(_) => @lost += 1
       :repeated(_) => @repeated += 1
       :missed(_) => @missed += 1
-      :arrived(_) | :tapped(_) | :left(_) | :stream_ended => {}
+      :crashed(_) => @crashes += 1
+      :arrived(_) | :restarted(_) | :tapped(_) | :left(_) | :stream_ended => {}
     }
   }
 
@@ -106,6 +108,7 @@ pub fn Report.text(self, simulation: Simulation) -> Text {
     ("messages lost", @lost),
     ("messages repeated", @repeated),
     ("messages to or from offline nodes", @missed),
+    ("crashes", @crashes),
   ]
 
   [

@@ -12,6 +12,7 @@ pub data Settings {
   delay: Positive = 3,    // the longest that a message takes
   loss: Percent = 10,     // chance that a message is lost
   repeat: Percent = 10,   // chance that a message comes twice
+  restart: Percent = 1,   // chance in each tick that a node crashes, and later restarts
   seed: u64 = 1,          // the same seed gives the same run
 }
 
@@ -20,5 +21,6 @@ pub Settings is cli.Cli {
   linger as "--linger TICKS",
   delay as "--delay TICKS",
   loss as "--loss PERCENT",
-  repeat as "--repeat PERCENT"
+  repeat as "--repeat PERCENT",
+  restart as "--restart PERCENT"
 }

@@ -9,11 +9,13 @@ import ./node { Id }
 import ./settings { Settings }
 
 const tap_chance: Percent = 50  // for each viewer and tick
+const longest_downtime = 20     // ticks
 
-// The machine that a node runs on. Nothing here affects whether the count is right.
+// The machine that a node runs on. A restart loses all of this, and the count doesn't rely on it.
 type Host {
   peer: Id,  // the server that a phone or an edge is using
   next_reminder: Int,
+  down_until: Int? = none,
 }
 
 type Viewer { id: Id, taps_left: Int, lingered: Int = 0 }
@@ -61,8 +63,9 @@ pub fn Simulation.step(edit self) -> List<Event> {
   @run_viewers(edit events)
 
   // Settled servers keep quiet, so that the wire can empty. A late message may wake them again.
-  if not @is_settled() {
-    for id in 0..@servers() { @run_host(id) }
+  is_quiet = @is_settled()
+  for id in 0..@servers() {
+    if @wake(id, edit events) and not is_quiet { @run_host(id, edit events) }
   }
 
   @network.dispatch(edit @cluster, @now, edit events)
@@ -97,25 +100,29 @@ fn Simulation.admit_viewers(edit self, edit events: List<Event>) {
 fn Simulation.run_viewers(edit self, edit events: List<Event>) {
   for watching in replace(edit @viewers, []) {
     var viewer = watching
-    if viewer.taps_left > 0 and happens(edit @rng, tap_chance) {
-      viewer.taps_left -= 1
-      @cluster.tap(viewer.id)
-      events.push(:tapped(viewer.id))
-    }
-
-    // A phone stays on for a while, to decline any slots that its stale offers open.
-    if viewer.taps_left == 0 and @cluster.nodes[viewer.id].has_handed_over() {
-      viewer.lingered += 1
-    }
-
-    if viewer.lingered > @settings.linger {
-      @network.disconnect(viewer.id)
-      events.push(:left(viewer.id))
-    } else {
-      @run_host(viewer.id)
-      @viewers.push(viewer)
-    }
+    if @run_viewer(edit viewer, edit events) { @viewers.push(viewer) }
   }
+}
+
+// Returns false if the viewer has gone.
+fn Simulation.run_viewer(edit self, edit viewer: Viewer, edit events: List<Event>) -> Bool {
+  if not @wake(viewer.id, edit events) { return true }
+  if viewer.taps_left > 0 and happens(edit @rng, tap_chance) {
+    viewer.taps_left -= 1
+    @cluster.tap(viewer.id)
+    events.push(:tapped(viewer.id))
+  }
+
+  // A phone stays on for a while, to decline any slots that its stale offers open.
+  if viewer.taps_left == 0 and @cluster.nodes[viewer.id].has_handed_over() { viewer.lingered += 1 }
+  if viewer.lingered > @settings.linger {
+    @network.disconnect(viewer.id)
+    events.push(:left(viewer.id))
+    return false
+  }
+
+  @run_host(viewer.id, edit events)
+  true
 }
 
 fn Simulation.add_host(edit self) -> Id {
@@ -142,8 +149,28 @@ fn Simulation.peers_of(self, id: Id) -> (Id, Size) {
 // Just over a round trip.
 fn Simulation.reminder_interval(self) -> Int { 2 * Int(@settings.delay) + 1 }
 
-fn Simulation.run_host(edit self, id: Id) {
-  if @now < @hosts[id].next_reminder { return }
+// Restarts a node whose downtime is over. Returns false if it's still down.
+fn Simulation.wake(edit self, id: Id, edit events: List<Event>) -> Bool {
+  until = @hosts[id].down_until else return true
+  if @now < until { return false }
+  @cluster.restart(id)
+  @hosts[id] = @boot(id)
+  events.push(:restarted(id))
+  true
+}
+
+fn Simulation.run_host(edit self, id: Id, edit events: List<Event>) {
+  if @now >= @hosts[id].next_reminder { @send_messages(id) }
+
+  // A crash comes at the worst time: this tick's changes are saved, and its messages aren't sent.
+  if @is_live and happens(edit @rng, @settings.restart) {
+    @hosts[id].down_until = @now + @rng.between(1, longest_downtime)
+    @network.disconnect(id)
+    events.push(:crashed(id))
+  }
+}
+
+fn Simulation.send_messages(edit self, id: Id) {
   @hosts[id].next_reminder = @now + @reminder_interval()
   @cluster.send_reminders(id)
   if @cluster.nodes[id].tier == :root {

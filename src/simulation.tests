@@ -1,5 +1,5 @@
 const small = Settings { viewers: 12, taps: 5, edges: 3, roots: 2, ticks: 60 }
-const calm = Settings { ..small, loss: 0, repeat: 0 }
+const calm = Settings { ..small, loss: 0, repeat: 0, restart: 0 }
 
 // Runs a whole stream, and checks every display after each tick.
 fn play(settings: Settings) -> (Cluster, List<Event>) {
@@ -38,10 +38,33 @@ test "a stream counts every tap under any faults" (
   linger: u8,
   loss: Percent,
   repeat: Percent,
+  restart: Percent,
 ) {
-  (cluster, _) = play(Settings { ..small, seed, edges, roots, delay, linger, loss, repeat })
+  (cluster, _) =
+    play(Settings { ..small, seed, edges, roots, delay, linger, loss, repeat, restart })
   expect_servers_show(cluster, 60)
   expect cluster.nodes.all(node => node.tokens.is_empty())
+}
+
+test "every kind of node crashes, and does nothing until it restarts" {
+  (cluster, events) = play(Settings { ..calm, restart: 10 })
+  expect_servers_show(cluster, 60)
+
+  var down = Set<Id>(), tiers = Set<Text>()
+  for event in events {
+    match event {
+      :crashed(id) => {
+        down.add(id)
+        tiers.add(cluster.nodes[id].tier.name)
+      }
+      :restarted(id) => down.swap_remove(id)
+      :delivered(message) => expect not down.has(message.to)
+      :tapped(id) => expect not down.has(id)
+      else => {}
+    }
+  }
+
+  expect tiers.size == 3
 }
 
 test "a stream with no viewers or no taps ends with nothing counted" {
