@@ -11,4 +11,5 @@ pub type Event =
   | left(Id)
   | crashed(Id)
   | restarted(Id)
+  | switched(id: Id, server: Id)
   | stream_ended

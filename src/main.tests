@@ -29,7 +29,7 @@ test "it reports the exact total under faults" with scenarios {
     }
 
     expect figure(output, "messages lost") > 0 and figure(output, "messages repeated") > 0
-    expect figure(output, "crashes") > 0
+    expect figure(output, "crashes") > 0 and figure(output, "server switches") > 0
     expect figure(output, "most slots at edges at once") > 0
     last_row = timeline(output).last() else panic("no timeline")
     expect last_row[1..6].join(" ") == "0 1,200 1,200 1,200 1,200"
@@ -38,7 +38,7 @@ test "it reports the exact total under faults" with scenarios {
 
 test "a calm stream leaves no bookkeeping" with scenarios {
   with_tool(() => {
-    output = output_of("{small} --loss 0 --repeat 0 --restart 0")
+    output = output_of("{small} --loss 0 --repeat 0 --restart 0 --switch 0")
     for name in ["slots at edges", "slots at roots", "tokens at edges", "tokens on phones"] {
       expect figure(output, name) == 0
     }

@@ -59,6 +59,7 @@ pub type Report {
   repeated: Int = 0,
   missed: Int = 0,
   crashes: Int = 0,
+  switches: Int = 0,
 }
 
 pub fn Report.new() -> Report { Report {} }
@@ -72,6 +73,7 @@ pub fn Report.record(edit self, simulation: Simulation, events: [Event]) {
       :repeated(_) => @repeated += 1
       :missed(_) => @missed += 1
       :crashed(_) => @crashes += 1
+      :switched(_, _) => @switches += 1
       :arrived(_) | :restarted(_) | :tapped(_) | :left(_) | :stream_ended => {}
     }
   }
@@ -109,6 +111,7 @@ pub fn Report.text(self, simulation: Simulation) -> Text {
     ("messages repeated", @repeated),
     ("messages to or from offline nodes", @missed),
     ("crashes", @crashes),
+    ("server switches", @switches),
   ]
 
   [

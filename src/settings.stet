@@ -13,6 +13,7 @@ pub data Settings {
   loss: Percent = 10,     // chance that a message is lost
   repeat: Percent = 10,   // chance that a message comes twice
   restart: Percent = 1,   // chance in each tick that a node crashes, and later restarts
+  switch: Percent = 2,    // chance in each tick that a phone or an edge changes server
   seed: u64 = 1,          // the same seed gives the same run
 }
 
@@ -22,5 +23,6 @@ pub Settings is cli.Cli {
   delay as "--delay TICKS",
   loss as "--loss PERCENT",
   repeat as "--repeat PERCENT",
-  restart as "--restart PERCENT"
+  restart as "--restart PERCENT",
+  switch as "--switch PERCENT"
 }

@@ -9,11 +9,13 @@ import ./node { Id }
 import ./settings { Settings }
 
 const tap_chance: Percent = 50  // for each viewer and tick
-const longest_downtime = 20     // ticks
+const longest_downtime = 20  // ticks
+const patience = 3  // how many unanswered reminders it takes for a node to give up on its server
 
 // The machine that a node runs on. A restart loses all of this, and the count doesn't rely on it.
 type Host {
-  peer: Id,  // the server that a phone or an edge is using
+  peer: Id,         // the server that a phone or an edge is using
+  last_heard: Int,  // from that server
   next_reminder: Int,
   down_until: Int? = none,
 }
@@ -60,6 +62,7 @@ pub fn Simulation.step(edit self) -> List<Event> {
   @now += 1
   @admit_viewers(edit events)
   @network.deliver(edit @cluster, @now, edit events)
+  @note_who_was_heard(events)
   @run_viewers(edit events)
 
   // Settled servers keep quiet, so that the wire can empty. A late message may wake them again.
@@ -94,6 +97,14 @@ fn Simulation.admit_viewers(edit self, edit events: List<Event>) {
     id = @add_host()
     @viewers.push(Viewer { id, taps_left: @settings.taps })
     events.push(:arrived(id))
+  }
+}
+
+fn Simulation.note_who_was_heard(edit self, events: [Event]) {
+  for event in events {
+    if event is :delivered(message) and message.from == @hosts[message.to].peer {
+      @hosts[message.to].last_heard = @now
+    }
   }
 }
 
@@ -134,7 +145,7 @@ fn Simulation.add_host(edit self) -> Id {
 fn Simulation.boot(edit self, id: Id) -> Host {
   @network.connect(id)
   (first, count) = @peers_of(id)
-  Host { peer: first + @rng.below(count), next_reminder: @now }
+  Host { peer: first + @rng.below(count), last_heard: @now, next_reminder: @now }
 }
 
 // The first id and the number of the servers that a node may use.
@@ -160,6 +171,7 @@ fn Simulation.wake(edit self, id: Id, edit events: List<Event>) -> Bool {
 }
 
 fn Simulation.run_host(edit self, id: Id, edit events: List<Event>) {
+  if @wants_to_switch(id) { @switch_server(id, edit events) }
   if @now >= @hosts[id].next_reminder { @send_messages(id) }
 
   // A crash comes at the worst time: this tick's changes are saved, and its messages aren't sent.
@@ -168,6 +180,20 @@ fn Simulation.run_host(edit self, id: Id, edit events: List<Event>) {
     @network.disconnect(id)
     events.push(:crashed(id))
   }
+}
+
+// A node leaves a server that has gone silent, and a load balancer may move it at any time.
+fn Simulation.wants_to_switch(edit self, id: Id) -> Bool {
+  if @cluster.nodes[id].tier == :root or @peers_of(id).1 == 1 { return false }
+  is_silent = @now - @hosts[id].last_heard > patience * @reminder_interval()
+  is_silent or (@is_live and happens(edit @rng, @settings.switch))
+}
+
+fn Simulation.switch_server(edit self, id: Id, edit events: List<Event>) {
+  (first, count) = @peers_of(id)
+  server = first + (@hosts[id].peer - first + @rng.between(1, count - 1)) % count
+  @hosts[id] = Host { peer: server, last_heard: @now, next_reminder: @now }
+  events.push(:switched(id, server))
 }
 
 fn Simulation.send_messages(edit self, id: Id) {

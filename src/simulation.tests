@@ -1,5 +1,7 @@
+import ./node { Tier }
+
 const small = Settings { viewers: 12, taps: 5, edges: 3, roots: 2, ticks: 60 }
-const calm = Settings { ..small, loss: 0, repeat: 0, restart: 0 }
+const calm = Settings { ..small, loss: 0, repeat: 0, restart: 0, switch: 0 }
 
 // Runs a whole stream, and checks every display after each tick.
 fn play(settings: Settings) -> (Cluster, List<Event>) {
@@ -39,9 +41,10 @@ test "a stream counts every tap under any faults" (
   loss: Percent,
   repeat: Percent,
   restart: Percent,
+  switch: Percent,
 ) {
   (cluster, _) =
-    play(Settings { ..small, seed, edges, roots, delay, linger, loss, repeat, restart })
+    play(Settings { ..small, seed, edges, roots, delay, linger, loss, repeat, restart, switch })
   expect_servers_show(cluster, 60)
   expect cluster.nodes.all(node => node.tokens.is_empty())
 }
@@ -65,6 +68,21 @@ test "every kind of node crashes, and does nothing until it restarts" {
   }
 
   expect tiers.size == 3
+}
+
+test "phones and edges switch servers, and the slots that they leave behind are cleared" {
+  (cluster, events) = play(Settings { ..calm, switch: 30 })
+  expect_servers_show(cluster, 60)
+  expect cluster.nodes.all(node => node.slots.is_empty())
+  expect events.any(event => event is :delivered(message) and message.body is :declined(_))
+  for tier in [Tier.phone, :edge] {
+    expect events.any(event => event is :switched(id, _) and cluster.nodes[id].tier == tier)
+  }
+}
+
+test "a node leaves a silent server, and stays with one that answers" {
+  expect play(Settings { ..calm, loss: 100 }).1.any(event => event is :switched(_, _))
+  expect not play(calm).1.any(event => event is :switched(_, _))
 }
 
 test "a stream with no viewers or no taps ends with nothing counted" {
