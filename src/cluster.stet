@@ -157,3 +157,17 @@ pub fn Cluster.counted(self) -> Int {
   proof tally.reached_when_handed_over(@nodes)
   @nodes[..@roots].sum(root => root.held)
 }
+
+// The taps that are still on phones: those that are held, and those in tokens that weren't taken.
+pub fn Cluster.on_phones(self) -> Int {
+  var taps = 0
+  for phone in @nodes {
+    if phone.tier != :phone { continue }
+    taps += phone.held
+    for edge, token in phone.tokens {
+      if @nodes[edge].slots.get(phone.id) == token.slot { taps += token.count }
+    }
+  }
+
+  taps
+}

@@ -9,6 +9,7 @@ pub type Event =
   | arrived(Id)
   | tapped(Id)
   | left(Id)
+  | vanished(Id)  // It went without waiting for its handovers.
   | crashed(Id)
   | restarted(Id)
   | switched(id: Id, server: Id)

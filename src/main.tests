@@ -39,11 +39,26 @@ test "it reports the exact total under faults" with scenarios {
 test "a calm stream leaves no bookkeeping" with scenarios {
   with_tool(() => {
     output = output_of("{small} --loss 0 --repeat 0 --restart 0 --switch 0")
-    for name in ["slots at edges", "slots at roots", "tokens at edges", "tokens on phones"] {
+    for name in [
+      "slots at edges",
+      "slots at roots",
+      "tokens at edges",
+      "tokens on vanished phones",
+    ] {
       expect figure(output, name) == 0
     }
 
     expect figure(output, "messages lost") == 0 and figure(output, "messages repeated") == 0
+  })
+}
+
+test "it reports what vanished phones leave behind" with scenarios {
+  with_tool(() => {
+    output = output_of("{small} --vanish 100")
+    stranded = figure(output, "stranded on vanished phones")
+    expect figure(output, "phones that vanished") == 100 and stranded >= 100
+    expect figure(output, "counted at the roots") == 1200 - stranded
+    expect figure(output, "slots at edges") > 0 and figure(output, "tokens on vanished phones") > 0
   })
 }
 

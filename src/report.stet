@@ -60,6 +60,7 @@ pub type Report {
   missed: Int = 0,
   crashes: Int = 0,
   switches: Int = 0,
+  vanished: Int = 0,
 }
 
 pub fn Report.new() -> Report { Report {} }
@@ -74,6 +75,7 @@ pub fn Report.record(edit self, simulation: Simulation, events: [Event]) {
       :missed(_) => @missed += 1
       :crashed(_) => @crashes += 1
       :switched(_, _) => @switches += 1
+      :vanished(_) => @vanished += 1
       :arrived(_) | :restarted(_) | :tapped(_) | :left(_) | :stream_ended => {}
     }
   }
@@ -93,6 +95,7 @@ pub fn Report.text(self, simulation: Simulation) -> Text {
   totals: List<Figure> = [
     ("taps made", simulation.cluster.made),
     ("counted at the roots", simulation.cluster.counted()),
+    ("stranded on vanished phones", simulation.cluster.on_phones()),
   ]
 
   displays: List<Figure> =
@@ -102,7 +105,7 @@ pub fn Report.text(self, simulation: Simulation) -> Text {
     ("most slots at edges at once", @most_edge_slots),
     ("slots at roots", sum_over(nodes, :root, root => root.slots.size)),
     ("tokens at edges", sum_over(nodes, :edge, edge => edge.tokens.size)),
-    ("tokens on phones", sum_over(nodes, :phone, phone => phone.tokens.size)),
+    ("tokens on vanished phones", sum_over(nodes, :phone, phone => phone.tokens.size)),
   ]
 
   faults: List<Figure> = [
@@ -112,6 +115,7 @@ pub fn Report.text(self, simulation: Simulation) -> Text {
     ("messages to or from offline nodes", @missed),
     ("crashes", @crashes),
     ("server switches", @switches),
+    ("phones that vanished", @vanished),
   ]
 
   [

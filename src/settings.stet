@@ -14,6 +14,7 @@ pub data Settings {
   repeat: Percent = 10,   // chance that a message comes twice
   restart: Percent = 1,   // chance in each tick that a node crashes, and later restarts
   switch: Percent = 2,    // chance in each tick that a phone or an edge changes server
+  vanish: Percent = 0,    // chance that a phone goes offline for good right after its last tap
   seed: u64 = 1,          // the same seed gives the same run
 }
 
@@ -24,5 +25,6 @@ pub Settings is cli.Cli {
   loss as "--loss PERCENT",
   repeat as "--repeat PERCENT",
   restart as "--restart PERCENT",
-  switch as "--switch PERCENT"
+  switch as "--switch PERCENT",
+  vanish as "--vanish PERCENT"
 }

@@ -122,6 +122,11 @@ fn Simulation.run_viewer(edit self, edit viewer: Viewer, edit events: List<Event
     viewer.taps_left -= 1
     @cluster.tap(viewer.id)
     events.push(:tapped(viewer.id))
+    if viewer.taps_left == 0 and happens(edit @rng, @settings.vanish) {
+      @network.disconnect(viewer.id)
+      events.push(:vanished(viewer.id))
+      return false
+    }
   }
 
   // A phone stays on for a while, to decline any slots that its stale offers open.

@@ -85,6 +85,29 @@ test "a node leaves a silent server, and stays with one that answers" {
   expect not play(calm).1.any(event => event is :switched(_, _))
 }
 
+test "when phones vanish, the count has exactly the tokens that reached an edge" (
+  seed: u64,
+  loss: Percent,
+  vanish: Percent,
+) {
+  (cluster, events) = play(Settings { ..small, seed, loss, vanish })
+  var arrived = Map<(Id, Int), Int>()  // counts, by phone and round
+  for event in events {
+    if event is :delivered(message)
+        and message.body is :token(token)
+        and cluster.nodes[message.from].tier == :phone {
+      arrived[(message.from, token.slot.round)] = token.count
+    }
+  }
+
+  handed_over = arrived.values().sum()
+  expect_servers_show(cluster, handed_over)
+  expect cluster.on_phones() == 60 - handed_over
+  for node in cluster.nodes {
+    expect node.tier == :root or node.has_handed_over() or events.has(:vanished(node.id))
+  }
+}
+
 test "a stream with no viewers or no taps ends with nothing counted" {
   (cluster, _) = play(each(Settings { ..small, viewers: 0 }, Settings { ..small, taps: 0 }))
   expect_servers_show(cluster, 0)

@@ -13,6 +13,6 @@ expect_figure 'counted at the roots' 100,000
 expect_figure 'taps made' 2,000,000
 expect_figure 'counted at the roots' 2,000,000
 expect_figure 'root 2' 2,000,000
-expect_figure 'tokens on phones' 0
+expect_figure 'tokens on vanished phones' 0
 
 "$PROGRAM" --help | grep -q usage
