@@ -3,6 +3,7 @@
 // Simulates a livestream, and reports its totals and leftover bookkeeping.
 import cli
 import io
+import ./narration
 import ./report { Report }
 import ./settings { Settings }
 import ./simulation { Simulation }
@@ -12,8 +13,14 @@ fn run(settings: Settings, write: fn([u8]) fails io.Error) {
   while not simulation.is_over() {
     events = simulation.step()
     report.record(simulation, events)
+    if settings.trace {
+      for event in events {
+        write("{simulation.now}: {narration.describe(event, simulation.cluster.nodes)}\n")
+      }
+    }
   }
 
+  if settings.trace { write("\n") }
   write(report.text(simulation))
 }
 

@@ -62,6 +62,29 @@ test "it reports what vanished phones leave behind" with scenarios {
   })
 }
 
+test "the trace shows a handover step by step, and doesn't change the run" with scenarios {
+  with_tool(() => {
+    one_tap = "--viewers 1 --taps 1 --edges 1 --roots 1 --ticks 1 --delay 1 --linger 0"
+    arguments = "{one_tap} --loss 0 --repeat 0 --restart 0"
+    (steps, report) = output_of("{arguments} --trace").cut_text("\n\n")
+    expect report == output_of(arguments)
+
+    events = steps.lines().map(line => line.cut(' ').1 else panic("no tick"))
+    expect events.filter(event => event.contains("phone") and not event.contains("total")) == [
+      "phone 2 arrives",
+      "phone 2 taps",
+      "phone 2 -> edge 1: offer in round 0",
+      "edge 1 -> phone 2: slot 0 is open for round 0",
+      "phone 2 -> edge 1: token of 1 for slot 0",
+      "edge 1 -> phone 2: slot 0 was taken",
+      // Reminders follow a fixed timer, which here fired before the confirmation came.
+      "phone 2 -> edge 1: token of 1 for slot 0",
+      "phone 2 leaves",
+      "edge 1 -> phone 2: slot 0 was taken (offline)",
+    ]
+  })
+}
+
 test "the timeline stays short however long the stream is" with scenarios {
   with_tool(() => {
     expect 10 <= timeline(output_of("--viewers 1 --ticks {each(20, 39, 1000)}")).size <= 20

@@ -16,6 +16,7 @@ pub data Settings {
   switch: Percent = 2,    // chance in each tick that a phone or an edge changes server
   vanish: Percent = 0,    // chance that a phone goes offline for good right after its last tap
   seed: u64 = 1,          // the same seed gives the same run
+  trace: Bool = false,    // print every event before the report
 }
 
 pub Settings is cli.Cli {
