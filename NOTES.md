@@ -3,8 +3,9 @@
 ## Open questions
 - **May a server ever drop a slot whose phone has gone?** Here it never does. A server can't tell a
   phone that has gone from one whose token is late, and dropping the slot would lose that token's
-  taps. So a phone that leaves in the middle of a handover can leave one slot at each edge that it
-  used. The command reports these.
+  taps. So a phone can leave one slot at each edge that it used, if it goes in the middle of a
+  handover, or before it has declined a slot that a stale offer opened. The edge goes on reminding
+  it of that slot. The command reports these slots.
 - **Do a phone's taps count if it vanishes before handing them over?** Here they don't. The command
   reports them as stranded. The phone's own screen did show them.
 
@@ -14,4 +15,23 @@
 3. A displayed total never falls.
 4. A displayed total never exceeds the taps really made.
 5. A token is forgotten only after evidence that its count was taken.
-6. A server keeps nothing about a viewer once their exchange is over.
+6. A server keeps nothing about a viewer once their exchange is over (but see the first question).
+
+## Other rules
+- Nodes are numbered from 0: the roots, then the edges, then the phones in order of arrival.
+- Viewers arrive at random during the first `--ticks` ticks. Each taps in about half of its ticks
+  until it has made `--taps` taps.
+- Unless it vanishes, a phone stays until its last token is confirmed, and then `--linger` ticks more.
+- The stream ends when `--ticks` have passed and the last tap is made. Losses, repeats, crashes and
+  random switches stop then, and the run goes on until the servers agree and the wire is empty.
+- A message takes from 1 to `--delay` ticks, and its repeat up to ten times as long.
+- A node sends its offer, tokens and open slots again every `2 * delay + 1` ticks. It switches
+  server after three such periods of silence.
+- A token can only go to the server that opened its slot, even after a switch. Later taps go to the
+  new server meanwhile.
+- A crashed node is down for 1 to 20 ticks. It keeps its counts, slots, tokens and display. It loses
+  its unsent messages, its timers, its choice of server and what it heard from other roots.
+- A phone's display rises at once with its own taps. Displays may lag, and needn't agree mid-stream.
+- The timeline has at most 20 rows. Each "shows" column is the highest display in that tier, and
+  phones that have gone are still included there and under "tokens".
+- A vanished phone's token may have been counted already. Only those that weren't are stranded.
