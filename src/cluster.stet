@@ -81,7 +81,6 @@ pub fn Cluster.tap(edit self, phone: Id) {
   spec before = @nodes
   @nodes[phone].tap()
   proof tally.reached_after_tap(before, @nodes, phone)
-  proof tally.reached_is_ordered(@nodes)
   @made += 1
 }
 
@@ -112,16 +111,21 @@ pub fn Cluster.deliver(edit self, packet: PacketId) {
   @lose(packet)
   spec before = @nodes
   reply = @nodes[message.to].receive(message.from, message.body)
+
+  // The step keeps every promise, and can only move taps up a tier.
   prove are_consistent(@nodes)
   proof tally.reached_after_step(:phone, before, @nodes, message.to, message.from)
   proof tally.reached_after_step(:edge, before, @nodes, message.to, message.from)
   proof tally.reached_after_step(:root, before, @nodes, message.to, message.from)
   prove every tier: Tier { reached(tier, before) <= reached(tier, @nodes) }
+
+  // So a total that the node has heard, plus what it holds, has reached its tier.
   proof tally.reached_is_ordered(@nodes)
   proof tally.reached_covers_held(@nodes, message.to)
   proof tally.reached_roots(@nodes, @roots)
   proof if message.to < @roots { tally.root_counts_are_bounded(@nodes[..@roots], message.to) }
   prove @nodes[message.to].shown <= reached(@nodes[message.to].tier, @nodes)
+
   if reply is some(body) { @send(Message { from: message.to, to: message.from, body }) }
 }
 
@@ -153,7 +157,6 @@ pub fn Cluster.counted(self) -> Int {
   claim if every node in @nodes[@roots..] { node.has_handed_over() } { result == @made }
 
   proof tally.reached_roots(@nodes, @roots)
-  proof tally.reached_is_ordered(@nodes)
   proof tally.reached_when_handed_over(@nodes)
   @nodes[..@roots].sum(root => root.held)
 }
