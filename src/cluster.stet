@@ -114,6 +114,8 @@ pub fn Cluster.deliver(edit self, packet: PacketId) {
 
   // The step keeps every promise, and can only move taps up a tier.
   prove are_consistent(@nodes)
+  prove tally.only_deals_with(message.from, before[message.to], @nodes[message.to])
+  prove tally.is_fair_exchange(before[message.to], @nodes[message.to], before[message.from])
   proof tally.reached_after_step(:phone, before, @nodes, message.to, message.from)
   proof tally.reached_after_step(:edge, before, @nodes, message.to, message.from)
   proof tally.reached_after_step(:root, before, @nodes, message.to, message.from)

@@ -87,6 +87,13 @@ pub spec fn only_deals_with(peer: Id, before: Node, after: Node) -> Bool {
   }
 }
 
+// What the node gains is what its peer's token no longer owes it, and what it gives up is in a
+// token of its own.
+pub spec fn is_fair_exchange(before: Node, after: Node, peer: Node) -> Bool {
+  after.held + untaken(after, peer) + untaken(peer, after)
+    == before.held + untaken(before, peer) + untaken(peer, before)
+}
+
 // How `reached` changes when one node deals with one peer.
 pub proof fn reached_after_step(tier: Tier, before: [Node], after: [Node], id: Id, peer: Id) {
   require id < before.size and peer < before.size and id != peer and after.size == before.size
