@@ -1,5 +1,6 @@
 // These tests run the real main on a simulated machine.
 import server/scenarios { run_command, start_command }
+import ./printed { expect_honest_totals, figure, timeline }
 
 const small = "--viewers 100 --taps 12 --ticks 80"
 
@@ -9,16 +10,6 @@ fn output_of(arguments: Str) -> Text {
   outcome = run_command(arguments)
   expect outcome.exit_code == 0 and outcome.stderr == ""
   outcome.stdout
-}
-
-// Reads the number on one of the report's named lines.
-fn figure(output: Str, name: Str) -> Int {
-  line = output.lines().first_where(line => line.starts_with("  {name}  ")) else panic("no line")
-  line.trim().trim_prefix(name).trim().replace(",", "").to_int() else panic("no number")
-}
-
-fn timeline(output: Str) -> List<List<Text>> {
-  output.cut_text("\n\n").0.lines()[1..].map(line => line.words().map(word => "{word}"))
 }
 
 test "it reports the exact total under faults" with scenarios {
@@ -32,7 +23,9 @@ test "it reports the exact total under faults" with scenarios {
     expect figure(output, "crashes") > 0 and figure(output, "server switches") > 0
     expect figure(output, "most slots at edges at once") > 0
     last_row = timeline(output).last() else panic("no timeline")
-    expect last_row[1..6].join(" ") == "0 1,200 1,200 1,200 1,200"
+    expect last_row.values()[1..6] == [0, 1200, 1200, 1200, 1200]
+    expect output.contains("  0  1,200    1,200       1,200       1,200  ")
+    expect_honest_totals(output)
   })
 }
 
@@ -57,7 +50,11 @@ test "it reports what vanished phones leave behind" with scenarios {
     output = output_of("{small} --vanish 100")
     stranded = figure(output, "stranded on vanished phones")
     expect figure(output, "phones that vanished") == 100 and stranded >= 100
-    expect figure(output, "counted at the roots") == 1200 - stranded
+    for name in ["counted at the roots", "root 0", "root 1", "root 2"] {
+      expect figure(output, name) == 1200 - stranded
+    }
+
+    expect_honest_totals(output)
     expect figure(output, "slots at edges") > 0 and figure(output, "tokens on vanished phones") > 0
   })
 }
