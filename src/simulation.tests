@@ -1,4 +1,4 @@
-import ./node { Tier }
+import ./node { Message, Tier }
 
 const small = Settings { viewers: 12, taps: 5, edges: 3, roots: 2, ticks: 60 }
 const calm = Settings { ..small, loss: 0, repeat: 0, restart: 0, switch: 0 }
@@ -116,4 +116,103 @@ test "a stream with no viewers or no taps ends with nothing counted" {
 test "the seed decides the run" {
   expect play(small).1 == play(small).1
   expect play(small).1 != play(Settings { ..small, seed: 2 }).1
+}
+
+// The stream is long, so that counts reach the roots while they still crash.
+const crashing = Settings { ..calm, viewers: 30, roots: 3, ticks: 400, restart: 10 }
+
+// Runs a whole stream, and shows `look` each tick: the state before it, the state after it, and
+// what happened in it.
+fn watch(settings: Settings, look: fn(Simulation, Simulation, [Event])) {
+  var simulation = Simulation(settings)
+  while not simulation.is_over() {
+    before = copy simulation
+    events = simulation.step()
+    look(before, simulation, events)
+  }
+}
+
+// The messages that were written in a tick, and are still on the wire after it.
+fn sent_between(before: Simulation, after: Simulation) -> List<Message> {
+  after.cluster.wire.filter_map((packet, message) => {
+    if packet >= before.cluster.next_packet { message } else { none }
+  })
+}
+
+test "a restarted root has forgotten the other roots' counts, and nothing else" {
+  var roots_that_forgot = 0, kept_slots = 0, kept_tokens = 0
+  watch(crashing, (before, after, events) => {
+    for event in events {
+      :restarted(id) = event else continue
+      was = before.cluster.nodes[id]
+      now = after.cluster.nodes[id]
+      expect now.root_counts.all(count => count == 0)
+      if was.root_counts.sum() > 0 { roots_that_forgot += 1 }
+
+      // A phone may be tapped in the tick in which it restarts.
+      taps = events.count(other => other == :tapped(id))
+      expect now.held == was.held + taps and now.shown == was.shown + taps
+      expect now.round == was.round and now.next_slot == was.next_slot
+      expect now.slots == was.slots and now.tokens == was.tokens
+      kept_slots += now.slots.size
+      kept_tokens += now.tokens.size
+    }
+  })
+
+  expect roots_that_forgot > 10 and kept_slots > 0 and kept_tokens > 0
+}
+
+test "a crash loses the node's unsent messages, and it sends none while it's down" {
+  var down = Set<Id>(), unsent_confirmations = 0
+  watch(crashing, (before, after, events) => {
+    for event in events {
+      match event {
+        :crashed(id) => down.add(id)
+        :restarted(id) => down.swap_remove(id)
+        :missed(Message { from, body: :taken(_), .. }) if events.has(:crashed(from)) =>
+          unsent_confirmations += 1
+        else => {}
+      }
+    }
+
+    expect sent_between(before, after).all(message => not down.has(message.from))
+  })
+
+  // That's the worst case: the server has saved the count, and the sender isn't told.
+  expect unsent_confirmations > 0
+}
+
+test "a restarted node has lost its timers and its choice of server" {
+  var restarts = 0, moves = 0
+
+  // The delay is long, so that an old timer would seldom be due at a restart.
+  watch(Settings { ..crashing, delay: 20 }, (before, after, events) => {
+    for event in events {
+      :restarted(id) = event else continue
+      if not before.is_live or events.has(:crashed(id)) or events.has(:left(id)) { continue }
+      expect sent_between(before, after).any(message => message.from == id)
+      expect after.hosts[id].last_heard == after.now
+      if after.cluster.nodes[id].tier == :root or events.any(other => other is :switched(_, _)) {
+        continue
+      }
+
+      restarts += 1
+      if after.hosts[id].peer != before.hosts[id].peer { moves += 1 }
+    }
+  })
+
+  // It picks one of three servers afresh, so about two in three are new to it.
+  expect restarts / 2 < moves < restarts
+}
+
+test "a crashed node is down for 1 to 20 ticks" {
+  var crashed_at = Map<Id, Int>(), downtimes = Set<Int>()
+  watch(crashing, (_, after, events) => {
+    for event in events {
+      if event is :crashed(id) { crashed_at[id] = after.now }
+      if event is :restarted(id) { downtimes.add(after.now - crashed_at[id]) }
+    }
+  })
+
+  expect downtimes.keys().sorted() == List.filled_by(20, at => at + 1)
 }
