@@ -157,6 +157,7 @@ pub fn Cluster.counted(self) -> Int {
   // No tap is counted twice, and none is lost once every handover is complete.
   claim result <= @made
   claim if every node in @nodes[@roots..] { node.has_handed_over() } { result == @made }
+  claim result == reached(:root, @nodes)
 
   proof tally.reached_roots(@nodes, @roots)
   proof tally.reached_when_handed_over(@nodes)
@@ -165,14 +166,38 @@ pub fn Cluster.counted(self) -> Int {
 
 // The taps that are still on phones: those that are held, and those in tokens that weren't taken.
 pub fn Cluster.on_phones(self) -> Int {
+  // They're exactly the taps that were made and haven't reached an edge.
+  claim result == @made - reached(:edge, @nodes)
+
+  // None of them is counted as well. Once the edges have handed over, they're all that's missing.
+  claim 0 <= result <= @made - @counted()
+  claim if every node in @nodes { node.tier != :edge or node.has_handed_over() } {
+    @counted() + result == @made
+  }
+
+  proof tally.reached_is_ordered(@nodes)
+  proof tally.reached_when_edges_handed_over(@nodes)
+  proof tally.phones_have_the_rest(@nodes)
   var taps = 0
-  for phone in @nodes {
-    if phone.tier != :phone { continue }
-    taps += phone.held
-    for edge, token in phone.tokens {
-      if @nodes[edge].slots.get(phone.id) == token.slot { taps += token.count }
-    }
+  for id, phone in @nodes {
+    invariant taps == @nodes[..id].sum(node => if node.tier == :phone {
+      tally.in_care_of(node, @nodes)
+    } else {
+      0
+    })
+
+    if phone.tier == :phone { taps += phone.held + @in_untaken_tokens(phone) }
   }
 
   taps
+}
+
+fn Cluster.in_untaken_tokens(self, sender: Node) -> Int {
+  proved require promises.keeps_true_records(sender, @nodes)
+  claim result == @nodes.sum(server => tally.untaken(sender, server))
+
+  proof tally.untaken_by_token(sender, @nodes, sender.tokens.size)
+  sender.tokens.entry_list().sum(entry => {
+    if @nodes[entry.key].slots.get(sender.id) == entry.value.slot { entry.value.count } else { 0 }
+  })
 }

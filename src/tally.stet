@@ -43,6 +43,41 @@ pub proof fn reached_when_handed_over(nodes: [Node]) {
   }
 }
 
+pub proof fn reached_when_edges_handed_over(nodes: [Node]) {
+  claim if every node in nodes { node.tier != :edge or node.has_handed_over() } {
+    reached(:root, nodes) == reached(:edge, nodes)
+  }
+}
+
+pub proof fn phones_have_the_rest(nodes: [Node]) {
+  claim reached(:phone, nodes) - reached(:edge, nodes)
+    == nodes.sum(node => if node.tier == :phone { in_care_of(node, nodes) } else { 0 })
+}
+
+// Going through a sender's first tokens finds the same taps as going through their servers.
+pub proof fn untaken_by_token(sender: Node, nodes: [Node], count: Size) {
+  require every id, node in nodes { node.id == id }
+  require count <= sender.tokens.size and every server, _ in sender.tokens { server < nodes.size }
+  claim nodes.sum(server => untaken_among(count, sender, server))
+    == sender.tokens.entry_list()[..count].sum(entry => untaken(sender, nodes[entry.key]))
+
+  if count > 0 {
+    untaken_by_token(sender, nodes, count - 1)
+    sum_differs_at(
+      nodes,
+      sender.tokens.entry_list()[count - 1].key,
+      server => untaken_among(count - 1, sender, server),
+      server => untaken_among(count, sender, server),
+    )
+  }
+}
+
+// As `untaken`, but only looking at the sender's first `count` tokens.
+pub spec fn untaken_among(count: Int, sender: Node, server: Node) -> Int {
+  is_among = any at, entry in sender.tokens.entry_list() { at < count and entry.key == server.id }
+  if is_among { untaken(sender, server) } else { 0 }
+}
+
 // What a phone or an edge holds hasn't reached the tier above it.
 pub proof fn reached_covers_held(nodes: [Node], id: Id) {
   require id < nodes.size
