@@ -8,6 +8,7 @@ pub type PacketId = Int
 
 pub type Cluster {
   pub readonly roots: Size,
+  pub readonly servers: Size,      // the roots and the edges
   pub readonly nodes: List<Node>,  // by id: the roots, then the edges, then the phones
   pub readonly made: Count = 0,    // the taps really made, which no node can see
   pub readonly wire: Map<PacketId, Message> = Map(),
@@ -15,6 +16,8 @@ pub type Cluster {
   pub readonly next_packet: PacketId = 0,
 }
   claim @roots <= @nodes.size and every id, node in @nodes { (node.tier == :root) == (id < @roots) }
+  claim @servers <= @nodes.size
+    and every id, node in @nodes { (node.tier != :phone) == (id < @servers) }
   claim are_consistent(@nodes)
   claim every _, message in @wire { is_true_message(message, @nodes) }
   // Every tap is in exactly one place: held by a node, or in a token that hasn't been taken.
@@ -55,6 +58,9 @@ spec fn is_true_total(message: Message, nodes: [Node]) -> Bool {
 }
 
 pub fn Cluster.new(roots: Size, edges: Size, phones: Size) -> Cluster {
+  claim result.roots == roots and result.servers == roots + edges
+  claim result.nodes.size == roots + edges + phones and result.made == 0
+
   nodes = List.filled_by(roots + edges + phones, id => {
     if id < roots {
       Node.root(id, roots)
@@ -65,7 +71,7 @@ pub fn Cluster.new(roots: Size, edges: Size, phones: Size) -> Cluster {
     }
   })
 
-  Cluster { roots, nodes }
+  Cluster { roots, servers: roots + edges, nodes }
 }
 
 // The tier of a node's peers.
@@ -200,4 +206,29 @@ fn Cluster.in_untaken_tokens(self, sender: Node) -> Int {
   sender.tokens.entry_list().sum(entry => {
     if @nodes[entry.key].slots.get(sender.id) == entry.value.slot { entry.value.count } else { 0 }
   })
+}
+
+// Whether the servers have nothing left to tell each other.
+pub fn Cluster.servers_agree(self) -> Bool {
+  claim result == is_accounted_for(self)
+
+  proof tally.reached_when_edges_handed_over(@nodes)
+  counted = @counted()
+  @nodes[..@servers].all(server => {
+    is_done = if server.tier == :root { server.slots.is_empty() } else { server.has_handed_over() }
+    is_done and server.shown == counted
+  })
+}
+
+// Each tap is either counted or still on a phone, and every server displays the count. Nothing is
+// left of the exchanges between edges and roots.
+pub spec fn is_accounted_for(cluster: Cluster) -> Bool {
+  counted = reached(:root, cluster.nodes)
+  counted == reached(:edge, cluster.nodes) and every node in cluster.nodes {
+    match node.tier {
+      :root => node.shown == counted and node.slots.is_empty()
+      :edge => node.shown == counted and node.held == 0 and node.tokens.is_empty()
+      :phone => true
+    }
+  }
 }

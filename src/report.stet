@@ -80,7 +80,7 @@ pub fn Report.record(edit self, simulation: Simulation, events: [Event]) {
     }
   }
 
-  servers = simulation.cluster.nodes[..simulation.servers()]
+  servers = simulation.cluster.nodes[..simulation.cluster.servers]
   @most_edge_slots = max(@most_edge_slots, sum_over(servers, :edge, edge => edge.slots.size))
   if simulation.now % @ticks_per_row == 0 { @timeline.push(Sample.of(simulation)) }
   if @timeline.size == full_timeline {

@@ -2,7 +2,7 @@
 // wrong. Once the last tap is made the faults stop, and the run goes on until nothing more can
 // move.
 import random
-import ./cluster { Cluster }
+import ./cluster { Cluster, is_accounted_for }
 import ./event { Event }
 import ./network { Conditions, Network, Percent, happens }
 import ./node { Id }
@@ -46,15 +46,19 @@ pub fn Simulation.new(settings: Settings) -> Simulation {
     arrivals,
   }
 
-  for _ in 0..simulation.servers() { _ = simulation.add_host() }
+  for _ in 0..simulation.cluster.servers { _ = simulation.add_host() }
   simulation
 }
 
-pub fn Simulation.servers(self) -> Size { Int(@settings.roots) + @settings.edges }
-
 pub fn Simulation.watching(self) -> Size { @viewers.size }
 
-pub fn Simulation.is_over(self) -> Bool { @is_settled() and @cluster.wire.is_empty() }
+pub fn Simulation.is_over(self) -> Bool {
+  // A run only ends when its totals add up, and no late message can change them.
+  claim if result { @cluster.counted() + @cluster.on_phones() == @cluster.made }
+  claim if result { is_accounted_for(@cluster) and @cluster.wire.is_empty() }
+
+  @is_settled() and @cluster.wire.is_empty()
+}
 
 // Runs one tick, and returns what happened in it.
 pub fn Simulation.step(edit self) -> List<Event> {
@@ -67,7 +71,7 @@ pub fn Simulation.step(edit self) -> List<Event> {
 
   // Settled servers keep quiet, so that the wire can empty. A late message may wake them again.
   is_quiet = @is_settled()
-  for id in 0..@servers() {
+  for id in 0..@cluster.servers {
     if @wake(id, edit events) and not is_quiet { @run_host(id, edit events) }
   }
 
@@ -83,12 +87,7 @@ pub fn Simulation.step(edit self) -> List<Event> {
 
 // Whether the viewers have gone, and the servers have nothing left to tell each other.
 fn Simulation.is_settled(self) -> Bool {
-  if @is_live or not @viewers.is_empty() { return false }
-  counted = @cluster.counted()
-  @cluster.nodes[..@servers()].all(server => {
-    is_done = if server.tier == :root { server.slots.is_empty() } else { server.has_handed_over() }
-    is_done and server.shown == counted
-  })
+  not @is_live and @viewers.is_empty() and @cluster.servers_agree()
 }
 
 fn Simulation.admit_viewers(edit self, edit events: List<Event>) {
