@@ -1,6 +1,6 @@
 // All the nodes, and the messages on the wire between them. There's no time or chance here. A
 // caller decides what happens next, in any order that it likes.
-import ./node { Count, Id, Message, Node, Tier }
+import ./node { Body, Count, Id, Message, Node, Tier }
 import ./promises { are_consistent, is_open, is_true_message }
 import ./tally { knows_no_more_than_roots_hold, reached }
 
@@ -57,6 +57,11 @@ spec fn is_true_total(message: Message, nodes: [Node]) -> Bool {
     }
 }
 
+// These messages are on the wire, numbered from `first`.
+spec fn has_sent(messages: [Message], first: PacketId, wire: Map<PacketId, Message>) -> Bool {
+  every at, message in messages { wire.get(first + at) == message }
+}
+
 pub fn Cluster.new(roots: Size, edges: Size, phones: Size) -> Cluster {
   claim result.roots == roots and result.servers == roots + edges
   claim result.nodes.size == roots + edges + phones and result.made == 0
@@ -99,19 +104,35 @@ pub fn Cluster.restart(edit self, id: Id) {
 pub fn Cluster.send_requests(edit self, id: Id, peer: Id) {
   require id < @nodes.size and peer < @nodes.size and id != peer
   require @nodes[peer].tier == peer_tier(@nodes[id].tier)
+  claim has_sent(old @nodes[id].requests(peer), old @next_packet, @wire)
 
   for message in @nodes[id].requests(peer) { @send(message) }
 }
 
 pub fn Cluster.send_reminders(edit self, id: Id) {
   require id < @nodes.size
+  claim has_sent(old @nodes[id].reminders(), old @next_packet, @wire)
 
   for message in @nodes[id].reminders() { @send(message) }
+}
+
+// Only claims call this, since they can't call a method that edits its node.
+fn after_receiving(take node: Node, message: Message) -> (Node, Body?) {
+  reply = node.receive(message.from, message.body)
+  (node, reply)
 }
 
 // Hands a packet to its node, and sends the reply.
 pub fn Cluster.deliver(edit self, packet: PacketId) {
   require @wire.has(packet)
+
+  // The node follows its rules, and its reply goes on the wire.
+  spec asked = old @wire[packet]
+  spec answered = after_receiving(old @nodes[asked.to], asked)
+  claim identical(@nodes[asked.to], answered.0)
+  claim if answered.1 is some(body) {
+    @wire.get(old @next_packet) == Message { from: asked.to, to: asked.from, body }
+  }
 
   message = @wire[packet]
   @lose(packet)

@@ -64,6 +64,25 @@ pub fn Node.has_handed_over(self) -> Bool { @held == 0 and @tokens.is_empty() }
 
 // Returns the reply, if there is one.
 pub fn Node.receive(edit self, from: Id, body: Body) -> Body? {
+  // An offer always gets a slot: the one that's open for its sender, or else a new one.
+  claim if body is :offer(round) {
+    slot = (old @slots).get(from) else Slot { number: old @next_slot, round }
+    result == :slot(slot) and @slots.get(from) == slot
+  }
+
+  // A slot of the node's own round is filled with all that it holds, and any other is declined. But
+  // while it has a token for that server, it sends that again instead.
+  claim if body is :slot(slot) {
+    if (old @tokens).get(from) is some(unconfirmed) {
+      result == :token(unconfirmed) and identical(self, old self)
+    } else if slot.round == old @round {
+      token = Token { slot, count: old @held }
+      result == :token(token) and @tokens.get(from) == token and @held == 0
+    } else {
+      result == :declined(slot) and identical(self, old self)
+    }
+  }
+
   // A token is forgotten exactly when its own server says that its own slot was taken.
   claim every server, token in old @tokens {
     is_confirmed = from == server and body == :taken(token.slot)
@@ -73,6 +92,11 @@ pub fn Node.receive(edit self, from: Id, body: Body) -> Body? {
   // A token for an open slot is always counted, and the server then has no entry for its sender.
   claim if body is :token(token) and (old @slots).get(from) == token.slot {
     @held == old @held + token.count and not @slots.has(from) and result == :taken(token.slot)
+  }
+
+  // Any other token is confirmed too, in case the first confirmation was lost, but adds nothing.
+  claim if body is :token(token) and (old @slots).get(from) != token.slot {
+    result == :taken(token.slot) and identical(self, old self)
   }
 
   // Declining a slot removes the entry too, and nothing but an offer makes one.
@@ -149,6 +173,9 @@ fn Node.answer_slot(edit self, server: Id, slot: Slot) -> Body {
 // The messages that a node sends now and then, to carry on with each exchange that isn't over. A
 // token only fits the server that opened its slot, so it goes there even after a switch.
 pub fn Node.reminders(self) -> List<Message> {
+  claim every to, token in @tokens { result.has(Message { from: @id, to, body: :token(token) }) }
+  claim every to, slot in @slots { result.has(Message { from: @id, to, body: :slot(slot) }) }
+
   @tokens.map((to, token) => Message { from: @id, to, body: :token(token) })
     + @slots.map((to, slot) => Message { from: @id, to, body: :slot(slot) })
 }
@@ -156,6 +183,10 @@ pub fn Node.reminders(self) -> List<Message> {
 // What a node sends now and then to a peer. A phone's peer is the edge that it's using, an edge's
 // is the root that it's using, and a root's peers are all the other roots.
 pub fn Node.requests(self, peer: Id) -> List<Message> {
+  // A phone or an edge offers whatever it holds, unless this peer has yet to confirm a token.
+  claim result.has(Message { from: @id, to: peer, body: :offer(@round) })
+    == (@tier != :root and @held > 0 and not @tokens.has(peer))
+
   if @tier == :root {
     return [Message { from: @id, to: peer, body: :root_count(@held) }]
   }
