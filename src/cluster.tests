@@ -1,4 +1,5 @@
 import random
+import ./progress
 
 // Two of each, so that steps often meet: roots 0 and 1, edges 2 and 3, and phones 4 and 5.
 const node_count = 6
@@ -94,5 +95,24 @@ test "whatever the network does, each tap ends up at one root and nothing is lef
   expect trial.cluster.made == taps and trial.cluster.counted() == taps
   for node in trial.cluster.nodes {
     expect node.shown == taps and node.slots.is_empty() and node.tokens.is_empty()
+  }
+}
+
+test "whatever the network has done, any one handover can still be finished" (seed: u32) {
+  var trial = Trial {}, rng = random.new(seed)
+  for _ in 0..200 {
+    trial.take_random_step(edit rng)
+    id = rng.between(2, node_count - 1)
+    var sender = copy trial.cluster.nodes[id]
+    var server = copy trial.cluster.nodes[peer_of(id, rng.below(2))]
+
+    var owed = trial.audit.at_node[id].size
+    if server.slots.get(id) is some(slot) {
+      owed += trial.audit.in_token.get((server.id, slot.number))?.size else 0
+    }
+
+    progress.finish_handover(edit sender, edit server)
+    expect server.held == trial.audit.at_node[server.id].size + owed and sender.held == 0
+    expect not sender.tokens.has(server.id) and not server.slots.has(id)
   }
 }
