@@ -1,6 +1,6 @@
 // All the nodes, and the messages on the wire between them. There's no time or chance here. A
 // caller decides what happens next, in any order that it likes.
-import ./node { Body, Count, Id, Message, Node, Tier }
+import ./node { Body, Count, Id, Message, Node, Tier, is_restart_of }
 import ./promises { are_consistent, is_open, is_true_message }
 import ./tally { knows_no_more_than_roots_hold, reached }
 
@@ -97,6 +97,8 @@ pub fn Cluster.tap(edit self, phone: Id) {
 
 pub fn Cluster.restart(edit self, id: Id) {
   require id < @nodes.size
+  claim is_restart_of(old @nodes[id], @nodes[id])
+  claim every other, node in old @nodes { other == id or identical(@nodes[other], node) }
 
   @nodes[id].restart()
 }

@@ -57,7 +57,17 @@ pub fn Node.root(id: Id, roots: Size) -> Node {
 pub fn Node.tap(edit self) { @gain(1) }
 
 // Drops what wasn't saved.
-pub fn Node.restart(edit self) { @root_counts = List.filled(@root_counts.size, 0) }
+pub fn Node.restart(edit self) {
+  claim is_restart_of(old self, self)
+
+  @root_counts = List.filled(@root_counts.size, 0)
+}
+
+// A node forgets what it heard from other roots, and keeps everything else.
+pub spec fn is_restart_of(before: Node, after: Node) -> Bool {
+  identical(after, Node { ..before, root_counts: after.root_counts })
+    and every count in after.root_counts { count == 0 }
+}
 
 // Whether it has handed over all of its taps, and knows that they were taken.
 pub fn Node.has_handed_over(self) -> Bool { @held == 0 and @tokens.is_empty() }

@@ -5,7 +5,7 @@ import random
 import ./cluster { Cluster, is_accounted_for }
 import ./event { Event }
 import ./network { Conditions, Network, Percent, happens }
-import ./node { Id }
+import ./node { Id, is_restart_of }
 import ./settings { Settings }
 
 const tap_chance: Percent = 50  // for each viewer and tick
@@ -166,6 +166,11 @@ fn Simulation.reminder_interval(self) -> Int { 2 * Int(@settings.delay) + 1 }
 
 // Restarts a node whose downtime is over. Returns false if it's still down.
 fn Simulation.wake(edit self, id: Id, edit events: List<Event>) -> Bool {
+  // No node comes back up without a restart.
+  claim if result and (old @hosts[id].down_until) is not none {
+    is_restart_of(old @cluster.nodes[id], @cluster.nodes[id])
+  }
+
   until = @hosts[id].down_until else return true
   if @now < until { return false }
   @cluster.restart(id)
