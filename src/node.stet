@@ -54,7 +54,11 @@ pub fn Node.root(id: Id, roots: Size) -> Node {
   Node { id, tier: :root, root_counts: List.filled(roots, 0) }
 }
 
-pub fn Node.tap(edit self) { @gain(1) }
+pub fn Node.tap(edit self) {
+  claim @held == old @held + 1 and @shown == old @shown + 1
+
+  @gain(1)
+}
 
 // Drops what wasn't saved.
 pub fn Node.restart(edit self) {
@@ -113,6 +117,13 @@ pub fn Node.receive(edit self, from: Id, body: Body) -> Body? {
   claim if body is :declined(slot) and (old @slots).get(from) == slot { not @slots.has(from) }
   claim every sender, _ in @slots {
     (old @slots).has(sender) or (sender == from and body is :offer(_))
+  }
+
+  // A display catches up with each total that the node hears.
+  claim if body is :ask_total { result == :total(@shown) }
+  claim if body is :total(above) { @shown >= above + @held }
+  claim if body is :root_count(count) {
+    @root_counts[from] >= count and @shown >= @root_counts.sum() + @held
   }
 
   match body {

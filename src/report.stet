@@ -10,7 +10,7 @@ const full_timeline = 20
 type Figure = (Text, Int)  // a name and a number
 
 // The whole cluster at one tick. Each display is the highest in its tier.
-data Sample {
+type Sample {
   tick: Int,
   watching: Int,
   made: Int,
@@ -21,6 +21,7 @@ data Sample {
   slots: Int,
   tokens: Int,
 }
+  claim @root_shows <= @counted <= @made and @edge_shows <= @made and @phone_shows <= @made
 
 fn Sample.of(simulation: Simulation) -> Sample {
   nodes = simulation.cluster.nodes
@@ -38,6 +39,9 @@ fn Sample.of(simulation: Simulation) -> Sample {
 }
 
 fn highest_display(nodes: [Node], tier: Tier) -> Int {
+  claim every node in nodes { node.tier != tier or node.shown <= result }
+  claim result == 0 or any node in nodes { node.tier == tier and node.shown == result }
+
   var highest = 0
   for node in nodes {
     if node.tier == tier { highest = max(highest, node.shown) }
