@@ -44,3 +44,41 @@ test "when every message comes twice and out of order, the tap counts once" (see
     == 2 * events.count(event => event is :repeated(_))
   expect cluster.nodes[edge].held == 1 and cluster.nodes[edge].slots.is_empty()
 }
+
+// Sends a thousand requests at tick 0, and none of their replies. Returns the events of each tick.
+fn send_many(conditions: Conditions, is_healed: Bool = false) -> List<List<Event>> {
+  var cluster = Cluster(1, 1, 1), network = Network(conditions, random.new(1))
+  for id in [edge, phone] { network.connect(id) }
+  if is_healed { network.heal() }
+  for _ in 0..1000 { cluster.send_requests(phone, edge) }
+
+  var ticks = List.filled(100, List<Event>())
+  network.dispatch(edit cluster, 0, edit ticks[0])
+  for now in 1..ticks.size { network.deliver(edit cluster, now, edit ticks[now]) }
+  ticks
+}
+
+fn arrival_ticks(conditions: Conditions) -> List<Int> {
+  var arrivals = List<Int>()
+  for now, events in send_many(conditions) {
+    if events.any(event => event is :delivered(_)) { arrivals.push(now) }
+  }
+
+  arrivals
+}
+
+test "a message takes from 1 tick to the delay, and its repeat up to ten times as long" {
+  slow = Conditions { ..perfect, delay: 3 }
+  expect arrival_ticks(slow) == [1, 2, 3]
+  expect arrival_ticks(Conditions { ..slow, repeat: 100 }) == List.filled_by(30, at => at + 1)
+}
+
+test "messages are lost and repeated at about the given rates, until the network heals" {
+  faulty = Conditions { ..perfect, loss: 20, repeat: 50 }
+  events = send_many(faulty)[0]
+  expect 160 < events.count(event => event is :lost(_)) < 240
+  expect 350 < events.count(event => event is :repeated(_)) < 450
+
+  healed = send_many(faulty, is_healed: true)
+  expect healed[0].is_empty() and healed[1].size == 1000
+}

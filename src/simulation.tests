@@ -216,3 +216,102 @@ test "a crashed node is down for 1 to 20 ticks" {
 
   expect downtimes.keys().sorted() == List.filled_by(20, at => at + 1)
 }
+
+// Each event of a whole stream, with its tick.
+fn timed_events(settings: Settings) -> List<(Int, Event)> {
+  var timed = List<(Int, Event)>()
+  watch(settings, (_, after, events) => timed.append(events.map(event => (after.now, event))))
+  timed
+}
+
+fn ticks_of(timed: [(Int, Event)], is_wanted: fn(Event) -> Bool) -> List<Int> {
+  timed.filter(((_, event)) => is_wanted(event)).map(((tick, _)) => tick)
+}
+
+test "viewers arrive throughout the first ticks, and tap in about half of theirs" {
+  timed = timed_events(Settings { ..calm, viewers: 60, taps: 20, ticks: 5, linger: 0 })
+  expect Set.of(ticks_of(timed, event => event is :arrived(_))).keys() == [1, 2, 3, 4, 5]
+
+  var arrived_at = Map<Id, Int>(), ticks_spent = Map<Id, Int>()
+  for (tick, event) in timed {
+    if event is :arrived(id) { arrived_at[id] = tick }
+    if event is :tapped(id) { ticks_spent[id] = tick - arrived_at[id] + 1 }
+  }
+
+  expect 2200 < ticks_spent.values().sum() < 2600  // for 1,200 taps
+}
+
+test "a phone stays until its last token is confirmed, and then lingers" {
+  linger = each(0, 1, 7)
+  var confirmed_at = Map<Id, Int>(), departures = 0
+  watch(Settings { ..calm, loss: 30, linger: u32(linger) }, (before, after, events) => {
+    for id, node in after.cluster.nodes {
+      if node.tokens.size < before.cluster.nodes[id].tokens.size { confirmed_at[id] = after.now }
+      if events.has(:left(id)) {
+        expect node.held == 0 and node.tokens.is_empty() and after.now == confirmed_at[id] + linger
+        departures += 1
+      }
+    }
+  })
+
+  expect departures == 12
+}
+
+test "the stream ends when its ticks have passed and its last tap is made" {
+  // In the first, the taps end well before the ticks do. In the second, they end well after.
+  settings = each(Settings { ..calm, viewers: 1, ticks: 500 }, Settings { ..small, ticks: 1 })
+  timed = timed_events(settings)
+  last_tap = ticks_of(timed, event => event is :tapped(_)).max() else panic("no taps")
+  expect ticks_of(timed, event => event is :stream_ended) == [max(last_tap, Int(settings.ticks))]
+}
+
+test "the faults stop when the stream ends" (seed: u64) {
+  stormy = Settings { ..small, seed, loss: 50, repeat: 50, restart: 20, switch: 50 }
+  watch(stormy, (before, after, events) => {
+    if before.is_live { return }
+    for event in events {
+      expect event is not :lost(_) | :repeated(_) | :crashed(_)
+
+      // A node may still leave a server that has been silent for three periods of 7 ticks.
+      if event is :switched(id, _) { expect after.now - before.hosts[id].last_heard > 21 }
+    }
+  })
+}
+
+test "a node repeats itself once a period, and switches server after three periods of silence" {
+  delay = each(1, 4)
+  period = 2 * delay + 1
+  edge = 2
+  timed = timed_events(Settings { ..calm, loss: 100, delay: u32(delay), ticks: 200 })
+  asks = ticks_of(
+    timed,
+    event => event is :lost(Message { from, body: :ask_total, .. }) and from == edge,
+  )
+  switches = ticks_of(timed, event => event is :switched(id, _) and id == edge)
+  expect asks[..3] == [1, 1 + period, 1 + 2 * period]
+  expect switches[..2] == [3 * period + 1, 2 * (3 * period + 1)]
+}
+
+test "a switch goes to another server, and only that server's messages end a silence" {
+  var switches = 0, from_other_servers = 0
+  watch(Settings { ..calm, switch: 30 }, (before, after, events) => {
+    for id, was in before.hosts {
+      now = after.hosts[id]
+      if events.has(:switched(id, now.peer)) {
+        expect now.peer != was.peer
+        switches += 1
+        continue
+      }
+
+      heard = events.filter_map(event => {
+        if event is :delivered(message) and message.to == id { message.from } else { none }
+      })
+
+      expect now.peer == was.peer
+      expect now.last_heard == if heard.has(was.peer) { after.now } else { was.last_heard }
+      if not heard.is_empty() and not heard.has(was.peer) { from_other_servers += 1 }
+    }
+  })
+
+  expect switches > 0 and from_other_servers > 0
+}
