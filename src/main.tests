@@ -82,6 +82,31 @@ test "the trace shows a handover step by step, and doesn't change the run" with 
   })
 }
 
+test "the report agrees with the trace above it" with scenarios {
+  with_tool(() => {
+    output = output_of("--viewers 10 --taps 5 --ticks 30 --linger 5 --vanish 30 --trace")
+    (steps, some(report)) = output.cut_text("\n\n") else panic("no report")
+    lines = steps.lines()
+    for (name, words) in [
+      ("taps made", " taps"),
+      ("messages lost", "(lost)"),
+      ("messages repeated", "(will come twice)"),
+      ("messages to or from offline nodes", "(offline)"),
+      ("crashes", " crashes"),
+      ("server switches", " switches to "),
+      ("phones that vanished", " vanishes"),
+    ] {
+      expect 0 < figure(report, name) == lines.count(line => line.contains(words))
+    }
+
+    tap_ticks =
+      lines.filter(line => line.ends_with(" taps")).filter_map(line => line.cut(':').0.to_int())
+    for row in timeline(report) {
+      expect row["made"] == tap_ticks.count(tick => tick <= row["tick"])
+    }
+  })
+}
+
 test "the timeline stays short however long the stream is" with scenarios {
   with_tool(() => {
     expect 10 <= timeline(output_of("--viewers 1 --ticks {each(20, 39, 1000)}")).size <= 20

@@ -15,4 +15,12 @@ expect_figure 'counted at the roots' 2,000,000
 expect_figure 'root 2' 2,000,000
 expect_figure 'tokens on vanished phones' 0
 
+# Output that can't be written isn't a success.
+if [ -w /dev/full ]; then
+  status=0
+  "$PROGRAM" --viewers 10 > /dev/full 2> err || status=$?
+  [ "$status" = 3 ] || { echo "expected exit code 3 on a full disk, but got $status"; exit 1; }
+  grep -q 'the output is incomplete' err
+fi
+
 "$PROGRAM" --help | grep -q usage
