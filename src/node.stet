@@ -119,6 +119,18 @@ pub fn Node.receive(edit self, from: Id, body: Body) -> Body? {
     (old @slots).has(sender) or (sender == from and body is :offer(_))
   }
 
+  // The slot is all that a server keeps about a sender. A field that remembered more would break
+  // this.
+  claim if body is :offer(_) | :token(_) | :declined(_) | :ask_total {
+    identical(self, Node {
+      ..old self,
+      slots: @slots,
+      next_slot: @next_slot,
+      held: @held,
+      shown: @shown,
+    })
+  }
+
   // A display catches up with each total that the node hears.
   claim if body is :ask_total { result == :total(@shown) }
   claim if body is :total(above) { @shown >= above + @held }
