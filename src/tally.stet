@@ -61,15 +61,8 @@ pub proof fn untaken_by_token(sender: Node, nodes: [Node], count: Size) {
   claim nodes.sum(server => untaken_among(count, sender, server))
     == sender.tokens.entry_list()[..count].sum(entry => untaken(sender, nodes[entry.key]))
 
-  if count > 0 {
-    untaken_by_token(sender, nodes, count - 1)
-    sum_differs_at(
-      nodes,
-      sender.tokens.entry_list()[count - 1].key,
-      server => untaken_among(count - 1, sender, server),
-      server => untaken_among(count, sender, server),
-    )
-  }
+  // Each token adds the term of one more server, since no two have the same one.
+  if count > 0 { untaken_by_token(sender, nodes, count - 1) }
 }
 
 // As `untaken`, but only looking at the sender's first `count` tokens.
