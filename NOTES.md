@@ -26,7 +26,8 @@
   random switches stop then, and the run goes on until the servers agree and the wire is empty.
 - A message takes from 1 to `--delay` ticks, and its repeat up to ten times as long.
 - A node sends its offer, tokens and open slots again every `2 * delay + 1` ticks. It switches
-  server after three such periods of silence.
+  server after three such periods of silence. Once the viewers have gone, servers that agree only
+  reply.
 - A token can only go to the server that opened its slot, even after a switch. Later taps go to the
   new server meanwhile.
 - A crashed node is down for 1 to 20 ticks. It keeps its counts, slots, tokens and display. It loses
@@ -34,4 +35,5 @@
 - A phone's display rises at once with its own taps. Displays may lag, and needn't agree mid-stream.
 - The timeline has at most 20 rows. Each "shows" column is the highest display in that tier, and
   phones that have gone are still included there and under "tokens".
+- "Most slots at edges at once" is the most that were open at the end of any tick.
 - A vanished phone's token may have been counted already. Only those that weren't are stranded.

@@ -23,8 +23,9 @@ nodes crash and switch servers. It prints a timeline, the totals and the leftove
     tmp/main --viewers 2 --taps 3 --edges 2 --roots 1 --ticks 10 --trace    # every message
     tmp/main --help
 
-The same options and `--seed` give the same run. It exits with 2 for a bad option, and 3 if its
-output can't be written. A million viewers take about 40 seconds and 400 MB.
+The same options and `--seed` give the same run. It exits with 2 for a bad option, 141 if its
+reader goes away, and 3 if its output can't be written for another reason. A million viewers take
+about 40 seconds and 400 MB.
 
 ## What's proved
 
@@ -37,18 +38,51 @@ server switches:
 - No node's displayed total ever falls, or exceeds the taps made so far.
 - A token is forgotten only when its own server confirms its own slot, and by then that server has
   added its count.
-- A server removes its entry for a sender when it takes the token or the slot is declined, and only
-  an offer makes a new one.
+- All that a server keeps about a sender is one slot. It removes that when it takes the token or
+  the slot is declined, and only an offer makes a new one.
 
-The proofs assume that a node saves each change before it sends or displays anything that follows
-from it, that ids aren't reused, and that messages aren't forged or altered. They don't cover a
-step that panics, as one would if a count outgrew 64 bits.
+These say what has to happen, and hold just as widely:
+
+- When a node's timer fires, it sends every token and open slot again. A phone or an edge also
+  offers what it holds, unless that server has yet to confirm a token.
+- An offer gets a slot. The sender fills a slot of its own round with all that it holds, and
+  declines any other. If it still has a token for that server, it sends that again instead. Every
+  token is confirmed, and each of these replies goes on the wire.
+- No fault can wedge a handover. Whatever state a sender and a server are in, three exchanges that
+  get through undisturbed leave the server with all of the sender's taps, and no slot or token
+  between them.
+- A display rises with the phone's own taps, and catches up with each total that its node hears.
+- A restarted node has forgotten the other roots' counts, and has kept everything else that's in
+  node.stet.
+
+And of the figures that the command works out:
+
+- The stranded taps are exactly those that were made and reached no edge.
+- A run only ends when the taps made are those counted plus those stranded, every server displays
+  the count, no slot or token is left between an edge and a root, and the wire is empty.
+- No row of the timeline has a count or a display above its taps made.
+
+### Where the proofs stop
+
+- They assume that a node saves each change before it sends or displays anything that follows from
+  it, that ids aren't reused, and that messages aren't forged or altered. No disk is simulated.
+- They don't cover a step that panics, as one would if a count outgrew 64 bits. Overflows, indexes
+  and the ids that the simulation passes to the cluster are checked at run time.
+- They say what a timer or a delivery does, but not that the simulation ever makes one happen.
+- They cover the report's figures, but not the text that they're printed in.
 
 ## What's only tested
 
-- That handovers do finish once the faults stop, and every server then displays the exact total.
-- That a stream without faults leaves no slots or tokens.
-- The simulated network, the timers, and the report, including its count of stranded taps.
+- That a run does end once the faults stop, and that nodes keep asking for totals until then.
+- That only phones that vanished strand taps, and that a stream without faults leaves no slots or
+  tokens.
+- The printed report. Each number is read back by its heading or its name, and compared with a
+  separate record of the run, in mid-stream as well as at the end. No printed total may fall, or
+  exceed the taps made.
+- That the simulation restarts the nodes that crash, and that they lose their unsent messages,
+  their timers and their choice of server.
+- The network's delays and fault rates, the timers, how viewers come and go, the trace and the exit
+  codes.
 
 ## Where things are
 
@@ -57,6 +91,7 @@ step that panics, as one would if a count outgrew 64 bits.
 | node.stet | The rules that one node follows. Start here. |
 | cluster.stet | All the nodes and the wire between them, with the claims about the whole system |
 | promises.stet, tally.stet | The definitions and lemmas behind those claims |
+| progress.stet | The proof that a handover can always finish. The command doesn't run it. |
 | network.stet, simulation.stet, event.stet | Time and chance: faults, viewers and timers |
 | settings.stet, report.stet, narration.stet, main.stet | The command |
 
