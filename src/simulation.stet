@@ -166,7 +166,8 @@ fn Simulation.reminder_interval(self) -> Int { 2 * Int(@settings.delay) + 1 }
 
 // Restarts a node whose downtime is over. Returns false if it's still down.
 fn Simulation.wake(edit self, id: Id, edit events: List<Event>) -> Bool {
-  // No node comes back up without a restart.
+  // A node comes back up when its time has come, and never without a restart.
+  claim result == not ((old @hosts[id].down_until) is some(until) and @now < until)
   claim if result and (old @hosts[id].down_until) is not none {
     is_restart_of(old @cluster.nodes[id], @cluster.nodes[id])
   }
