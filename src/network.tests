@@ -40,31 +40,19 @@ test "an offline node neither sends nor receives" {
 
 const repeating = Conditions { loss: 0, repeat: 100, delay: 5 }
 
-// Fires the edge's timer once, and delivers all that follows.
-fn after_reminder(take cluster: Cluster) -> Cluster {
-  cluster.send_reminders(edge)
-  while cluster.wire.keys().first() is some(packet) { cluster.deliver(packet) }
-  cluster
-}
-
 test "when every message comes twice and out of order, the tap counts once" (seed: u32) {
   (cluster, events) = offer_once(repeating, [edge, phone], seed)
   expect events.count(event => event is :delivered(_))
     == 2 * events.count(event => event is :repeated(_))
-  expect cluster.nodes[edge].held == 1
-
-  reminded = after_reminder(cluster)
-  expect reminded.nodes[edge].held == 1 and reminded.nodes[edge].slots.is_empty()
+  expect cluster.nodes[edge].held == 1 and cluster.nodes[edge].slots.is_empty()
 }
 
 // With this seed, the offer's repeat opens a second slot, and both copies of that reach the phone
-// before its token is confirmed. So the phone answers with the token, and doesn't decline.
-test "a stale slot that crosses an unconfirmed token is cleared by the edge's next reminder" {
+// before its token is confirmed.
+test "a stale slot that crosses an unconfirmed token is cleared without a reminder" {
   (cluster, _) = offer_once(repeating, [edge, phone], 1711400616)
-  expect cluster.nodes[edge].slots.has(phone) and cluster.nodes[phone].has_handed_over()
-
-  reminded = after_reminder(cluster)
-  expect reminded.nodes[edge].held == 1 and reminded.nodes[edge].slots.is_empty()
+  expect cluster.nodes[edge].slots.is_empty()
+  expect cluster.nodes[edge].held == 1 and cluster.nodes[phone].has_handed_over()
 }
 
 // Sends a thousand requests at tick 0, and none of their replies. Returns the events of each tick.

@@ -50,6 +50,18 @@ test "a slot that a stale offer opened is declined and forgotten" {
   expect edge.held == 3 and phone.held == 1 and edge.slots.is_empty()
 }
 
+test "a stale slot is declined even while a token for that server is unconfirmed" {
+  var phone = phone_with(3), edge = Node.edge(edge_id)
+  _ = edge.receive(phone_id, :offer(0))
+  _ = phone.receive(edge_id, :slot(first_slot))
+  _ = edge.receive(phone_id, :token(first_token))
+
+  // The offer comes again, and its slot overtakes the confirmation.
+  converse(edit phone, edit edge, :offer(0))
+  expect edge.slots.is_empty()
+  expect edge.held == 3 and phone.tokens.get(edge_id) == first_token
+}
+
 test "a token is kept and sent again until its own slot is confirmed by its own server" {
   var phone = phone_with(3)
   _ = phone.receive(edge_id, :slot(first_slot))
