@@ -1,6 +1,6 @@
 // All the nodes, and the messages on the wire between them. There's no time or chance here. A
 // caller decides what happens next, in any order that it likes.
-import ./node { Body, Count, Id, Message, Node, Tier, is_restart_of }
+import ./node { Body, Count, Id, Message, Node, Slot, Tier, is_restart_of }
 import ./promises { are_consistent, is_open, is_true_message }
 import ./tally { knows_no_more_than_roots_hold, reached }
 
@@ -124,6 +124,10 @@ fn after_receiving(take node: Node, message: Message) -> (Node, Body?) {
   (node, reply)
 }
 
+spec fn closes(answer: Body, slot: Slot) -> Bool {
+  answer == :declined(slot) or (answer is :token(token) and token.slot == slot)
+}
+
 // Hands a packet to its node, and sends the reply.
 pub fn Cluster.deliver(edit self, packet: PacketId) {
   require @wire.has(packet)
@@ -135,6 +139,9 @@ pub fn Cluster.deliver(edit self, packet: PacketId) {
   claim if answered.1 is some(body) {
     @wire.get(old @next_packet) == Message { from: asked.to, to: asked.from, body }
   }
+
+  // A sender may be gone before it's asked again, so its first answer lets the server close a slot.
+  claim if asked.body is :slot(slot) { answered.1 is some(body) and closes(body, slot) }
 
   message = @wire[packet]
   @lose(packet)
