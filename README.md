@@ -46,8 +46,9 @@ These say what has to happen, and hold just as widely:
 - When a node's timer fires, it sends every token and open slot again. A phone or an edge also
   offers what it holds, unless that server has yet to confirm a token.
 - An offer gets a slot. The sender fills a slot of its own round with all that it holds, and
-  declines any other. If it still has a token for that server, it sends that again instead. Every
-  token is confirmed, and each of these replies goes on the wire.
+  declines any other, unless it still has that slot's token to send again. So its first answer to
+  any slot lets the server close it. Every token is confirmed, and each of these replies goes on
+  the wire.
 - No fault can wedge a handover. Whatever state a sender and a server are in, three exchanges that
   get through undisturbed leave the server with all of the sender's taps, and no slot or token
   between them.

@@ -162,7 +162,9 @@ pub fn Cluster.deliver(edit self, packet: PacketId) {
   proof tally.reached_covers_held(@nodes, message.to)
   proof tally.reached_roots(@nodes, @roots)
   proof if message.to < @roots { tally.root_counts_are_bounded(@nodes[..@roots], message.to) }
-  prove @nodes[message.to].shown <= reached(@nodes[message.to].tier, @nodes)
+  prove @nodes[message.to].shown <= reached(@nodes[message.to].tier, @nodes) by {
+    cases message.body
+  }
 
   if reply is some(body) { @send(Message { from: message.to, to: message.from, body }) }
 }

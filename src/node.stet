@@ -84,16 +84,23 @@ pub fn Node.receive(edit self, from: Id, body: Body) -> Body? {
     result == :slot(slot) and @slots.get(from) == slot
   }
 
-  // A slot of the node's own round is filled with all that it holds, and any other is declined. But
-  // while it has a token for that server, it sends that again instead.
+  // A slot of the node's own round is filled with all that it holds, unless that server has yet to
+  // confirm a token. No other slot changes the node.
   claim if body is :slot(slot) {
-    if (old @tokens).get(from) is some(unconfirmed) {
-      result == :token(unconfirmed) and identical(self, old self)
-    } else if slot.round == old @round {
+    if slot.round == old @round and not (old @tokens).has(from) {
       token = Token { slot, count: old @held }
       result == :token(token) and @tokens.get(from) == token and @held == 0
     } else {
-      result == :declined(slot) and identical(self, old self)
+      identical(self, old self)
+    }
+  }
+
+  // A slot of another round gets its own token again, if the node still has it. Else it's declined.
+  claim if body is :slot(slot) and slot.round != old @round {
+    if @tokens.get(from) is some(token) and token.slot == slot {
+      result == :token(token)
+    } else {
+      result == :declined(slot)
     }
   }
 
@@ -194,7 +201,12 @@ fn Node.close_slot(edit self, sender: Id, slot: Slot) -> Bool {
 }
 
 fn Node.answer_slot(edit self, server: Id, slot: Slot) -> Body {
-  if @tokens.get(server) is some(unconfirmed) { return :token(unconfirmed) }
+  // A token that's unconfirmed is never replaced, but it doesn't answer a stale slot.
+  if @tokens.get(server) is some(unconfirmed)
+      and (unconfirmed.slot == slot or slot.round == @round) {
+    return :token(unconfirmed)
+  }
+
   if slot.round != @round { return :declined(slot) }
   token = Token { slot, count: @held }
   @held = 0

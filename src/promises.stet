@@ -1,6 +1,6 @@
 // What each message promises about its two nodes. A promise stays true whatever those nodes do
 // later, which is why a message is safe however late or often it arrives.
-import ./node { Body, Message, Node, Slot, Token }
+import ./node { Body, Count, Message, Node, Slot, Token }
 
 pub spec fn serves(server: Node, sender: Node) -> Bool {
   (server.tier == :edge and sender.tier == :phone)
@@ -11,11 +11,16 @@ pub spec fn is_open(slot: Slot, server: Node, sender: Node) -> Bool {
   server.slots.get(sender.id) == slot
 }
 
+// A sender makes no offer to a server that it has a token for, and making a token ends the round.
+pub spec fn is_true_offer(round: Count, server: Node, sender: Node) -> Bool {
+  serves(server, sender)
+    and (round < sender.round or (round == sender.round and not sender.tokens.has(server.id)))
+}
+
 // A slot stays open for as long as the sender could still fill it.
 pub spec fn is_true_slot(slot: Slot, server: Node, sender: Node) -> Bool {
-  serves(server, sender)
+  is_true_offer(slot.round, server, sender)
     and slot.number < server.next_slot
-    and slot.round <= sender.round
     and (slot.round < sender.round or is_open(slot, server, sender))
 }
 
@@ -29,7 +34,7 @@ pub spec fn is_true_token(token: Token, server: Node, sender: Node) -> Bool {
 
 pub spec fn is_true(body: Body, from: Node, to: Node) -> Bool {
   match body {
-    :offer(round) => serves(to, from) and round <= from.round
+    :offer(round) => is_true_offer(round, to, from)
     :slot(slot) => is_true_slot(slot, from, to)
     :token(token) => is_true_token(token, to, from)
     :taken(slot) => slot.number < from.next_slot and not is_open(slot, from, to)
