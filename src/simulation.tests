@@ -257,6 +257,22 @@ test "a phone stays until its last token is confirmed, and then lingers" {
   expect departures == 12
 }
 
+test "a slot that a phone declines in the tick in which it leaves is closed" {
+  hasty = Settings { ..calm, viewers: 40, repeat: 100, linger: 5 }
+  (cluster, _) = play(hasty)
+  var last_answers = 0
+  watch(hasty, (_, _, events) => {
+    for event in events {
+      if event is :delivered(Message { from, to, body: :slot(slot) }) and events.has(:left(to)) {
+        expect cluster.nodes[from].slots.get(to) != slot
+        last_answers += 1
+      }
+    }
+  })
+
+  expect last_answers > 0
+}
+
 test "the stream ends when its ticks have passed and its last tap is made" {
   // In the first, the taps end well before the ticks do. In the second, they end well after.
   settings = each(Settings { ..calm, viewers: 1, ticks: 500 }, Settings { ..small, ticks: 1 })
