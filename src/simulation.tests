@@ -273,6 +273,45 @@ test "a slot that a phone declines in the tick in which it leaves is closed" {
   expect last_answers > 0
 }
 
+type ShortStay = u32 where it <= 15
+
+test "without losses or crashes, a slot is only left behind if its phone never heard of it" (
+  seed: u64,
+  delay: Few,
+  linger: ShortStay,
+  repeat: Percent,
+  switch: Percent,
+) {
+  (cluster, events) = play(Settings { ..calm, seed, delay, linger, repeat, switch })
+  for server in cluster.nodes {
+    for sender, slot in server.slots {
+      expect not events.has(:delivered(Message { from: server.id, to: sender, body: :slot(slot) }))
+    }
+  }
+}
+
+test "a message only misses a node that's online if its sender has just crashed or vanished" (
+  seed: u64,
+  linger: ShortStay,
+  repeat: Percent,
+  restart: Percent,
+  vanish: Percent,
+) {
+  var offline = Set<Id>()
+  watch(Settings { ..small, seed, linger, repeat, restart, vanish }, (_, _, events) => {
+    for event in events {
+      match event {
+        :crashed(id) | :vanished(id) | :left(id) => offline.add(id)
+        :restarted(id) => offline.swap_remove(id)
+        :delivered(message) => expect not offline.has(message.to)
+        :missed(Message { from, to, .. }) =>
+          expect offline.has(to) or events.has(:crashed(from)) or events.has(:vanished(from))
+        else => {}
+      }
+    }
+  })
+}
+
 test "the stream ends when its ticks have passed and its last tap is made" {
   // In the first, the taps end well before the ticks do. In the second, they end well after.
   settings = each(Settings { ..calm, viewers: 1, ticks: 500 }, Settings { ..small, ticks: 1 })
