@@ -22,6 +22,7 @@
 - Viewers arrive at random during the first `--ticks` ticks. Each taps in about half of its ticks
   until it has made `--taps` taps.
 - Unless it vanishes, a phone stays until its last token is confirmed, and then `--linger` ticks more.
+  It answers all that has reached it before it goes.
 - The stream ends when `--ticks` have passed and the last tap is made. Losses, repeats, crashes and
   random switches stop then, and the run goes on until the servers agree and the wire is empty.
 - A message takes from 1 to `--delay` ticks, and its repeat up to ten times as long.

@@ -76,6 +76,12 @@ pub fn Simulation.step(edit self) -> List<Event> {
   }
 
   @network.dispatch(edit @cluster, @now, edit events)
+
+  // A phone that leaves sends its last replies first, unlike one that crashes or vanishes.
+  for event in events {
+    if event is :left(id) { @network.disconnect(id) }
+  }
+
   if @is_live and @now >= @settings.ticks and @viewers.all(viewer => viewer.taps_left == 0) {
     @is_live = false
     @network.heal()
@@ -131,7 +137,6 @@ fn Simulation.run_viewer(edit self, edit viewer: Viewer, edit events: List<Event
   // A phone stays on for a while, to decline any slots that its stale offers open.
   if viewer.taps_left == 0 and @cluster.nodes[viewer.id].has_handed_over() { viewer.lingered += 1 }
   if viewer.lingered > @settings.linger {
-    @network.disconnect(viewer.id)
     events.push(:left(viewer.id))
     return false
   }
