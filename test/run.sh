@@ -17,10 +17,12 @@ expect_figure 'tokens on vanished phones' 0
 
 # Output that can't be written isn't a success.
 if [ -w /dev/full ]; then
-  status=0
-  "$PROGRAM" --viewers 10 > /dev/full 2> err || status=$?
-  [ "$status" = 3 ] || { echo "expected exit code 3 on a full disk, but got $status"; exit 1; }
-  grep -q 'the output is incomplete' err
+  for option in --viewers=10 --trace --help; do
+    status=0
+    "$PROGRAM" "$option" > /dev/full 2> err || status=$?
+    [ "$status" = 3 ] || { echo "$option on a full disk exited with $status, not 3"; exit 1; }
+    grep -q 'the output is incomplete' err
+  done
 fi
 
 "$PROGRAM" --help | grep -q usage
