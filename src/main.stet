@@ -8,7 +8,10 @@ import ./report { Report }
 import ./settings { Settings }
 import ./simulation { Simulation }
 
-fn run(settings: Settings, write: fn([u8]) fails io.Error) {
+// Returns the exit code.
+fn run(write: fn([u8]) fails io.Error) -> u8 {
+  // If `read` printed the help, it would end the program before main saw whether that was written.
+  settings = cli.read<Settings>("taps", prints_help: false) catch e { return cli.report(e) }
   var simulation = Simulation(settings), report = Report()
   while not simulation.is_over() {
     events = simulation.step()
@@ -22,13 +25,14 @@ fn run(settings: Settings, write: fn([u8]) fails io.Error) {
 
   if settings.trace { write("\n") }
   write(report.text(simulation))
+  0
 }
 
 fn main() -> u8 {
-  settings = cli.read<Settings>("taps") catch e { return cli.report(e) }
-  io.with_stdout(write => run(settings, write)) catch e {
+  var exit_code: u8 = 0
+  io.with_stdout(write => { exit_code = run(write) }) catch e {
     return io.report(3, "taps: the output is incomplete: {e}")
   }
 
-  0
+  exit_code
 }
