@@ -40,6 +40,8 @@ server switches:
   added its count.
 - All that a server keeps about a sender is one slot. It removes that when it takes the token or
   the slot is declined, and only an offer makes a new one.
+- A node only changes by its own tap, its own restart or a message that reaches it. Neither a tap
+  nor a total touches its slots, its tokens or its round.
 
 These say what has to happen, and hold just as widely:
 

@@ -23,6 +23,9 @@ pub type Cluster {
   // Every tap is in exactly one place: held by a node, or in a token that hasn't been taken.
   claim reached(:phone, @nodes) == @made
   claim every method except [tap] { @made == old @made }
+  // Only a tap, a restart or a message changes a node, so none can act on what it hasn't been told.
+  claim every method except [tap, restart, deliver] { identical(@nodes, old @nodes) }
+  // A token is forgotten only after its count was taken.
   claim every method { forgets_only_what_was_taken(old @nodes, @nodes) }
   // A displayed total never falls, and never exceeds the taps really made.
   claim every method {
@@ -46,6 +49,11 @@ spec fn forgets_only_what_was_taken(before: [Node], after: [Node]) -> Bool {
       }
     }
   }
+}
+
+spec fn changes_only(id: Id, before: [Node], after: [Node]) -> Bool {
+  before.size == after.size
+    and every other, node in before { other == id or identical(after[other], node) }
 }
 
 spec fn is_true_total(message: Message, nodes: [Node]) -> Bool {
@@ -87,7 +95,8 @@ table peer_tier(tier: Tier) -> Tier {
 
 pub fn Cluster.tap(edit self, phone: Id) {
   require phone < @nodes.size and @nodes[phone].tier == :phone
-  claim @made == old @made + 1
+  claim @made == old @made + 1 and @nodes[phone].shown == old @nodes[phone].shown + 1
+  claim changes_only(phone, old @nodes, @nodes)
 
   spec before = @nodes
   @nodes[phone].tap()
@@ -98,7 +107,7 @@ pub fn Cluster.tap(edit self, phone: Id) {
 pub fn Cluster.restart(edit self, id: Id) {
   require id < @nodes.size
   claim is_restart_of(old @nodes[id], @nodes[id])
-  claim every other, node in old @nodes { other == id or identical(@nodes[other], node) }
+  claim changes_only(id, old @nodes, @nodes)
 
   @nodes[id].restart()
 }
@@ -135,7 +144,7 @@ pub fn Cluster.deliver(edit self, packet: PacketId) {
   // The node follows its rules, and its reply goes on the wire.
   spec asked = old @wire[packet]
   spec answered = after_receiving(old @nodes[asked.to], asked)
-  claim identical(@nodes[asked.to], answered.0)
+  claim identical(@nodes[asked.to], answered.0) and changes_only(asked.to, old @nodes, @nodes)
   claim if answered.1 is some(body) {
     @wire.get(old @next_packet) == Message { from: asked.to, to: asked.from, body }
   }

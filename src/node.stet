@@ -56,6 +56,7 @@ pub fn Node.root(id: Id, roots: Size) -> Node {
 
 pub fn Node.tap(edit self) {
   claim @held == old @held + 1 and @shown == old @shown + 1
+  claim identical(self, Node { ..old self, held: @held, shown: @shown })
 
   @gain(1)
 }
@@ -143,6 +144,11 @@ pub fn Node.receive(edit self, from: Id, body: Body) -> Body? {
   claim if body is :total(above) { @shown >= above + @held }
   claim if body is :root_count(count) {
     @root_counts[from] >= count and @shown >= @root_counts.sum() + @held
+  }
+
+  // Totals come and go during every handover, and don't disturb it.
+  claim if body is :ask_total | :total(_) | :root_count(_) {
+    identical(self, Node { ..old self, shown: @shown, root_counts: @root_counts })
   }
 
   match body {
