@@ -66,7 +66,7 @@ spec fn is_true_total(message: Message, nodes: [Node]) -> Bool {
 }
 
 // These messages are on the wire, numbered from `first`.
-spec fn has_sent(messages: [Message], first: PacketId, wire: Map<PacketId, Message>) -> Bool {
+pub spec fn has_sent(messages: [Message], first: PacketId, wire: Map<PacketId, Message>) -> Bool {
   every at, message in messages { wire.get(first + at) == message }
 }
 
@@ -116,6 +116,10 @@ pub fn Cluster.send_requests(edit self, id: Id, peer: Id) {
   require id < @nodes.size and peer < @nodes.size and id != peer
   require @nodes[peer].tier == peer_tier(@nodes[id].tier)
   claim has_sent(old @nodes[id].requests(peer), old @next_packet, @wire)
+  claim @next_packet >= old @next_packet
+  claim every packet, message in old @wire {
+    packet >= old @next_packet or @wire.get(packet) == message
+  }
 
   for message in @nodes[id].requests(peer) { @send(message) }
 }
@@ -123,6 +127,7 @@ pub fn Cluster.send_requests(edit self, id: Id, peer: Id) {
 pub fn Cluster.send_reminders(edit self, id: Id) {
   require id < @nodes.size
   claim has_sent(old @nodes[id].reminders(), old @next_packet, @wire)
+  claim @next_packet == old @next_packet + old @nodes[id].reminders().size
 
   for message in @nodes[id].reminders() { @send(message) }
 }

@@ -2,7 +2,7 @@
 // wrong. Once the last tap is made the faults stop, and the run goes on until nothing more can
 // move.
 import random
-import ./cluster { Cluster, is_accounted_for }
+import ./cluster { Cluster, has_sent, is_accounted_for }
 import ./event { Event }
 import ./network { Conditions, Network, Percent, happens }
 import ./node { Id, is_restart_of }
@@ -211,7 +211,15 @@ fn Simulation.switch_server(edit self, id: Id, edit events: List<Event>) {
   events.push(:switched(id, server))
 }
 
+// Fires a node's timer.
 fn Simulation.send_messages(edit self, id: Id) {
+  spec sender = old @cluster.nodes[id]
+  spec first = old @cluster.next_packet
+  claim has_sent(sender.reminders(), first, @cluster.wire)
+  claim if sender.tier != :root {
+    has_sent(sender.requests(@hosts[id].peer), first + sender.reminders().size, @cluster.wire)
+  }
+
   @hosts[id].next_reminder = @now + @reminder_interval()
   @cluster.send_reminders(id)
   if @cluster.nodes[id].tier == :root {
