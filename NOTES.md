@@ -22,9 +22,10 @@
 - Viewers arrive at random during the first `--ticks` ticks. Each taps in about half of its ticks
   until it has made `--taps` taps.
 - Unless it vanishes, a phone stays until its last token is confirmed, and then `--linger` ticks more.
-  It answers all that has reached it before it goes.
+  Ticks in which it's down don't count. It answers all that has reached it before it goes.
 - The stream ends when `--ticks` have passed and the last tap is made. Losses, repeats, crashes and
   random switches stop then, and the run goes on until the servers agree and the wire is empty.
+  It doesn't wait for a crashed server whose saved state already agrees.
 - A message takes from 1 to `--delay` ticks, and its repeat up to ten times as long.
 - A node sends its offer, tokens and open slots again every `2 * delay + 1` ticks. It switches
   server after three such periods of silence. Once the viewers have gone, servers that agree only

@@ -257,6 +257,13 @@ test "a phone stays until its last token is confirmed, and then lingers" {
   expect departures == 12
 }
 
+test "the ticks in which a phone is down don't count as lingering" {
+  // It's only up in the tick in which it arrives, and in each tick in which it restarts.
+  phone = 5
+  (_, events) = play(Settings { ..calm, viewers: 1, taps: 0, ticks: 1000, linger: 3, restart: 100 })
+  expect events.count(event => event == :restarted(phone)) == 3 and events.has(:left(phone))
+}
+
 test "a slot that a phone declines in the tick in which it leaves is closed" {
   hasty = Settings { ..calm, viewers: 40, repeat: 100, linger: 5 }
   (cluster, _) = play(hasty)
