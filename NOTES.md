@@ -3,11 +3,23 @@
 ## Open questions
 - **May a server ever drop a slot whose phone has gone?** Here it never does. A server can't tell a
   phone that has gone from one whose token is late, and dropping the slot would lose that token's
-  taps. So a phone can leave one slot at each edge that it used, if it goes in the middle of a
-  handover, or before it has declined a slot that a stale offer opened. The edge goes on reminding
-  it of that slot. The command reports these slots.
+  taps. So a phone that vanishes in the middle of a handover can leave one slot at each edge that it
+  used, and the command reports those. The alternative is to expire slots, and to tell a late phone
+  that its token may not have been counted.
+- **May a phone that has finished still leave a slot?** Here it can, if it goes before it has
+  declined a slot that a stale offer opened. That's rare with the default options. But 5,000 viewers
+  leave about 800 slots with `--delay 30`, and 4,900 with `--linger 0 --repeat 100`, which is close
+  to the entry for every viewer that SPEC.md rules out. A linger of twenty times the delay makes
+  them rare again. Ruling them out would take a goodbye to each edge that the phone used, and offers
+  that expire.
+- **Should an edge ever stop reminding a phone of a slot?** Here it does so every period for good,
+  so that a phone that comes back can clear it. With leftover slots, that traffic grows with the
+  square of the stream's length: `--vanish 100 --viewers 40000 --ticks 40000` sends 58 million
+  messages to offline nodes, and delivers 1.5 million. The alternative is to remind less and less
+  often, which needs a timer for each slot.
 - **Do a phone's taps count if it vanishes before handing them over?** Here they don't. The command
-  reports them as stranded. The phone's own screen did show them.
+  reports them as stranded. The phone's own screen did show them. They'd count if it came back,
+  but no simulated phone does.
 
 ## Rules that must always hold
 1. No tap is counted twice.
@@ -15,7 +27,8 @@
 3. A displayed total never falls.
 4. A displayed total never exceeds the taps really made.
 5. A token is forgotten only after evidence that its count was taken.
-6. A server keeps nothing about a viewer once their exchange is over (but see the first question).
+6. A server keeps nothing about a viewer once their exchange is over (but see the first two
+   questions).
 
 ## Other rules
 - Nodes are numbered from 0: the roots, then the edges, then the phones in order of arrival.

@@ -25,7 +25,8 @@ nodes crash and switch servers. It prints a timeline, the totals and the leftove
 
 The same options and `--seed` give the same run. It exits with 2 for a bad option, 141 if its
 reader goes away, and 3 if its output can't be written for another reason. A million viewers take
-about 40 seconds and 400 MB.
+about a minute and 400 MB. Each root talks to every other, so time and memory grow at least with the
+square of `--roots`.
 
 ## What's proved
 
@@ -78,7 +79,9 @@ And of the figures that the command works out:
 
 - That a run does end once the faults stop, and that nodes keep asking for totals until then.
 - That only phones that vanished strand taps, and that a stream without faults leaves no slots or
-  tokens.
+  tokens. With only repeats and switches, a slot is left only if its phone never heard of it. Even a
+  phone that has finished can leave one (see NOTES.md).
+- That what a node puts on the wire is sent, unless it crashes or vanishes in that tick.
 - The printed report. Each number is read back by its heading or its name, and compared with a
   separate record of the run, in mid-stream as well as at the end. No printed total may fall, or
   exceed the taps made.
