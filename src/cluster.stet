@@ -116,6 +116,8 @@ pub fn Cluster.send_requests(edit self, id: Id, peer: Id) {
   require id < @nodes.size and peer < @nodes.size and id != peer
   require @nodes[peer].tier == peer_tier(@nodes[id].tier)
   claim has_sent(old @nodes[id].requests(peer), old @next_packet, @wire)
+
+  // What was sent before stays on the wire.
   claim @next_packet >= old @next_packet
   claim every packet, message in old @wire {
     packet >= old @next_packet or @wire.get(packet) == message
@@ -161,6 +163,7 @@ pub fn Cluster.deliver(edit self, packet: PacketId) {
   @lose(packet)
   spec before = @nodes
   reply = @nodes[message.to].receive(message.from, message.body)
+  prove reply == answered.1
 
   // The step keeps every promise, and can only move taps up a tier.
   prove are_consistent(@nodes)
@@ -171,14 +174,19 @@ pub fn Cluster.deliver(edit self, packet: PacketId) {
   proof tally.reached_after_step(:root, before, @nodes, message.to, message.from)
   prove every tier: Tier { reached(tier, before) <= reached(tier, @nodes) }
 
-  // So a total that the node has heard, plus what it holds, has reached its tier.
+  // A token's count is new to the tier of the server that takes it.
+  spec own_tier = @nodes[message.to].tier
+  prove if message.body is :token(_) {
+    @nodes[message.to].shown - before[message.to].shown
+      == reached(own_tier, @nodes) - reached(own_tier, before)
+  }
+
+  // A total that the node has heard, plus what it holds, has reached its tier.
   proof tally.reached_is_ordered(@nodes)
   proof tally.reached_covers_held(@nodes, message.to)
   proof tally.reached_roots(@nodes, @roots)
   proof if message.to < @roots { tally.root_counts_are_bounded(@nodes[..@roots], message.to) }
-  prove @nodes[message.to].shown <= reached(@nodes[message.to].tier, @nodes) by {
-    cases message.body
-  }
+  prove @nodes[message.to].shown <= reached(own_tier, @nodes) by { cases message.body }
 
   if reply is some(body) { @send(Message { from: message.to, to: message.from, body }) }
 }
