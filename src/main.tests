@@ -45,6 +45,15 @@ test "a calm stream leaves no bookkeeping" with scenarios {
   })
 }
 
+test "a phone that leaves promptly leaves no slot, though its offer comes twice" with scenarios {
+  with_tool(() => {
+    one_tap = "--viewers 1 --taps 1 --edges 1 --roots 1 --ticks 100 --linger 0"
+    output = output_of("{one_tap} --loss 0 --restart 0 --repeat 100 --seed 2")
+    expect figure(output, "counted at the roots") == 1
+    expect figure(output, "slots at edges") == 0
+  })
+}
+
 test "it reports what vanished phones leave behind" with scenarios {
   with_tool(() => {
     output = output_of("{small} --vanish 100")

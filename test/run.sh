@@ -6,13 +6,19 @@ expect_figure() {
   grep -qE "^  $1 +$2\$" out || { echo "expected '$1' to be $2, but got:"; cat out; exit 1; }
 }
 
-"$PROGRAM" > out
-expect_figure 'counted at the roots' 100,000
+# Phones that finish leave no slots.
+for options in '' '--linger 0 --repeat 100' '--delay 30' \
+    '--loss 60 --repeat 60 --restart 5 --switch 20'; do
+  "$PROGRAM" $options > out
+  expect_figure 'counted at the roots' 100,000
+  expect_figure 'slots at edges' 0
+done
 
 "$PROGRAM" --viewers 100000 --loss 30 --repeat 30 > out
 expect_figure 'taps made' 2,000,000
 expect_figure 'counted at the roots' 2,000,000
 expect_figure 'root 2' 2,000,000
+expect_figure 'slots at edges' 0
 expect_figure 'tokens on vanished phones' 0
 
 # Output that can't be written isn't a success.
