@@ -297,6 +297,40 @@ test "without losses or crashes, a slot is only left behind if its phone never h
   }
 }
 
+// After every tick, looks at every slot of every server.
+fn expect_no_slot_outlasts_its_phone(settings: Settings) {
+  var simulation = Simulation(settings), left = Set<Id>(), vanished = 0
+  while not simulation.is_over() {
+    for event in simulation.step() {
+      if event is :left(id) { left.add(id) }
+      if event is :vanished(_) { vanished += 1 }
+    }
+
+    for server in simulation.cluster.nodes {
+      for sender, _ in server.slots { expect not left.has(sender) }
+    }
+  }
+
+  expect left.size + vanished == settings.viewers
+}
+
+test "no edge ever has a slot for a phone that has left" (
+  seed: u64,
+  edges: Few,
+  delay: Few,
+  linger: ShortStay,
+  loss: Percent,
+  repeat: Percent,
+  restart: Percent,
+  switch: Percent,
+  vanish: Percent,
+) {
+  // Heavy losses or crashes put off every handover until the faults stop, so try light ones too.
+  settings = Settings { ..small, seed, edges, delay, linger, repeat, switch, vanish, ticks: 200 }
+  expect_no_slot_outlasts_its_phone(settings)
+  expect_no_slot_outlasts_its_phone(Settings { ..settings, loss, restart })
+}
+
 test "a message only misses a node that's online if its sender has just crashed or vanished" (
   seed: u64,
   linger: ShortStay,
