@@ -1,41 +1,36 @@
 # Notes
 
 ## Open questions
-- **May a server ever drop a slot whose phone has gone?** Here it never does. A server can't tell a
-  phone that has gone from one whose token is late, and dropping the slot would lose that token's
-  taps. So a phone that vanishes in the middle of a handover can leave one slot at each edge that it
-  used, and the command reports those. The alternative is to expire slots, and to tell a late phone
-  that its token may not have been counted.
-- **May a phone that has finished still leave a slot?** Here it can, if it goes before it has
-  declined a slot that a stale offer opened. That's rare with the default options. But 5,000 viewers
-  leave about 800 slots with `--delay 30`, and 4,900 with `--linger 0 --repeat 100`, which is close
-  to the entry for every viewer that SPEC.md rules out. A linger of twenty times the delay makes
-  them rare again. Ruling them out would take a goodbye to each edge that the phone used, and offers
-  that expire.
 - **Should an edge ever stop reminding a phone of a slot?** Here it does so every period for good,
   so that a phone that comes back can clear it. With leftover slots, that traffic grows with the
   square of the stream's length: `--vanish 100 --viewers 40000 --ticks 40000` sends 58 million
   messages to offline nodes, and delivers 1.5 million. The alternative is to remind less and less
   often, which needs a timer for each slot.
-- **Do a phone's taps count if it vanishes before handing them over?** Here they don't. The command
-  reports them as stranded. The phone's own screen did show them. They'd count if it came back,
-  but no simulated phone does.
 
 ## Rules that must always hold
-1. No tap is counted twice.
+1. No tap is counted twice, however late a message arrives.
 2. No tap is lost: once the handovers are complete, the roots have exactly the taps that were made.
 3. A displayed total never falls.
 4. A displayed total never exceeds the taps really made.
 5. A token is forgotten only after evidence that its count was taken.
-6. A server keeps nothing about a viewer once their exchange is over (but see the first two
-   questions).
+6. No edge ever has a slot for a phone that has left without vanishing, and it keeps no other
+   record of a phone. This rule alone may rely on no message taking more than ten times `--delay`.
+7. A node acts only on its own records, its timers and the messages that reach it.
 
 ## Other rules
 - Nodes are numbered from 0: the roots, then the edges, then the phones in order of arrival.
 - Viewers arrive at random during the first `--ticks` ticks. Each taps in about half of its ticks
   until it has made `--taps` taps.
-- Unless it vanishes, a phone stays until its last token is confirmed, and then `--linger` ticks more.
-  Ticks in which it's down don't count. It answers all that has reached it before it goes.
+- Unless it vanishes, a phone stays until its last token is confirmed, and then lingers for at least
+  `--linger` ticks. Ticks in which it's down don't count, and a crash doesn't start the count again.
+  It answers all that has reached it before it goes.
+- After lingering for ten times `--delay`, a phone says goodbye once a period to each edge that it
+  made an offer to, until that edge answers. It only leaves when they all have. A slot that it never
+  filled or declined stays open until that goodbye.
+- With no losses or crashes, a phone goes within `--linger` or twenty times `--delay` ticks of its
+  last token's confirmation, whichever is more.
+- A vanished phone's slots stay, since its token may only be late.
+- A vanished phone's taps that reached no edge don't count. They're reported as stranded.
 - The stream ends when `--ticks` have passed and the last tap is made. Losses, repeats, crashes and
   random switches stop then, and the run goes on until the servers agree and the wire is empty.
   It doesn't wait for a crashed server whose saved state already agrees.
@@ -45,8 +40,9 @@
   reply.
 - A token can only go to the server that opened its slot, even after a switch. Later taps go to the
   new server meanwhile.
-- A crashed node is down for 1 to 20 ticks. It keeps its counts, slots, tokens and display. It loses
-  its unsent messages, its timers, its choice of server and what it heard from other roots.
+- A crashed node is down for 1 to 20 ticks. It keeps its counts, slots, tokens and display, and a
+  phone the edges that it owes a goodbye. It loses its unsent messages, its timers for retries and
+  silence, its choice of server and what it heard from other roots.
 - A phone's display rises at once with its own taps. Displays may lag, and needn't agree mid-stream.
 - The timeline has at most 20 rows. Each "shows" column is the highest display in that tier, and
   phones that have gone are still included there and under "tokens".

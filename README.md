@@ -10,6 +10,15 @@ theirs to a few permanent roots in the same way:
       token              ------->     adds the count, and forgets the slot
       forgets the token  <-------     taken
 
+A late offer, or one to an edge that the phone then left, opens a slot that's never filled. So a
+phone saves which edges it has made offers to, and says goodbye to each before it goes:
+
+    goodbye              ------->     forgets any slot that's left
+    forgets the edge     <-------     no slot is left
+
+It first waits until none of its offers can still arrive. **Clearing slots relies on no message or
+repeat taking more than ten times `--delay`.** Counts, displays and the forgetting of tokens don't.
+
 The command plays a stream on a simulated network that loses, repeats and reorders messages, while
 nodes crash and switch servers. It prints a timeline, the totals and the leftover bookkeeping.
 
@@ -19,7 +28,7 @@ nodes crash and switch servers. It prints a timeline, the totals and the leftove
     tmp/main                      # 5,000 viewers, with some of every fault but vanishing
     tmp/main --loss 60 --repeat 60 --restart 5 --switch 20    # the total is still 100,000
     tmp/main --vanish 10          # phones that vanish strand taps, and leave slots behind
-    tmp/main --linger 0           # phones that leave promptly strand nothing, but leave slots
+    tmp/main --linger 0           # phones that leave promptly strand nothing, and leave no slots
     tmp/main --viewers 2 --taps 3 --edges 2 --roots 1 --ticks 10 --trace    # every message
     tmp/main --help
 
@@ -41,8 +50,9 @@ server switches:
   added its count.
 - All that a server keeps about a sender is one slot. It removes that when it takes the token or
   the slot is declined, and only an offer makes a new one.
-- A node only changes by its own tap, its own restart or a message that reaches it. Neither a tap
-  nor a total touches its slots, its tokens or its round.
+- A node only changes by its own tap, its own restart or a message that reaches it, except that a
+  phone notes where its offers go. Neither a tap nor a total touches its slots, its tokens or its
+  round.
 
 These say what has to happen, and hold just as widely:
 
@@ -79,8 +89,10 @@ And of the figures that the command works out:
 
 - That a run does end once the faults stop, and that nodes keep asking for totals until then.
 - That only phones that vanished strand taps, and that a stream without faults leaves no slots or
-  tokens. With only repeats and switches, a slot is left only if its phone never heard of it. Even a
-  phone that has finished can leave one (see NOTES.md).
+  tokens.
+- That no edge ever has a slot for a phone that has left without vanishing.
+- That a phone stays at least `--linger` ticks, and without losses or crashes no longer than that or
+  twenty times `--delay`, whichever is more.
 - That what a node puts on the wire is sent, unless it crashes or vanishes in that tick.
 - The printed report. Each number is read back by its heading or its name, and compared with a
   separate record of the run, in mid-stream as well as at the end. No printed total may fall, or

@@ -1,6 +1,6 @@
 // All the nodes, and the messages on the wire between them. There's no time or chance here. A
 // caller decides what happens next, in any order that it likes.
-import ./node { Body, Count, Id, Message, Node, Slot, Tier, is_restart_of }
+import ./node { Body, Count, Id, Message, Node, Slot, Tier, is_restart_of, only_notes }
 import ./promises { are_consistent, is_open, is_true_message }
 import ./tally { knows_no_more_than_roots_hold, reached }
 
@@ -24,7 +24,8 @@ pub type Cluster {
   claim reached(:phone, @nodes) == @made
   claim every method except [tap] { @made == old @made }
   // Only a tap, a restart or a message changes a node, so none can act on what it hasn't been told.
-  claim every method except [tap, restart, deliver] { identical(@nodes, old @nodes) }
+  // Sending requests only makes it note where they went.
+  claim every method except [tap, restart, deliver, send_requests] { identical(@nodes, old @nodes) }
   // A token is forgotten only after its count was taken.
   claim every method { forgets_only_what_was_taken(old @nodes, @nodes) }
   // A displayed total never falls, and never exceeds the taps really made.
@@ -116,14 +117,18 @@ pub fn Cluster.send_requests(edit self, id: Id, peer: Id) {
   require id < @nodes.size and peer < @nodes.size and id != peer
   require @nodes[peer].tier == peer_tier(@nodes[id].tier)
   claim has_sent(old @nodes[id].requests(peer), old @next_packet, @wire)
+  claim only_notes(peer, old @nodes[id], @nodes[id])
+  claim changes_only(id, old @nodes, @nodes)
 
   // What was sent before stays on the wire.
-  claim @next_packet >= old @next_packet
+  claim @next_packet == old @next_packet + old @nodes[id].requests(peer).size
   claim every packet, message in old @wire {
     packet >= old @next_packet or @wire.get(packet) == message
   }
 
-  for message in @nodes[id].requests(peer) { @send(message) }
+  requests = @nodes[id].requests(peer)
+  @nodes[id].prepare_requests(peer)
+  for message in requests { @send(message) }
 }
 
 pub fn Cluster.send_reminders(edit self, id: Id) {
@@ -132,6 +137,19 @@ pub fn Cluster.send_reminders(edit self, id: Id) {
   claim @next_packet == old @next_packet + old @nodes[id].reminders().size
 
   for message in @nodes[id].reminders() { @send(message) }
+}
+
+pub fn Cluster.send_goodbyes(edit self, id: Id) {
+  require id < @nodes.size
+  claim has_sent(old @nodes[id].goodbyes(), old @next_packet, @wire)
+
+  // What was sent before stays on the wire.
+  claim @next_packet == old @next_packet + old @nodes[id].goodbyes().size
+  claim every packet, message in old @wire {
+    packet >= old @next_packet or @wire.get(packet) == message
+  }
+
+  for message in @nodes[id].goodbyes() { @send(message) }
 }
 
 // Only claims call this, since they can't call a method that edits its node.

@@ -54,7 +54,7 @@ fn Trial.deliver(edit self, packet: PacketId) {
 fn Trial.take_random_step(edit self, edit rng: random.Rng) {
   before = copy @cluster.nodes
   id = rng.below(node_count)
-  match (rng.below(20), rng.choice(@cluster.wire.keys())) {
+  match (rng.below(21), rng.choice(@cluster.wire.keys())) {
     (0..=1, _) => {
       phone = 4 + rng.below(2)
       @cluster.tap(phone)
@@ -65,6 +65,7 @@ fn Trial.take_random_step(edit self, edit rng: random.Rng) {
     (6, _) => @cluster.send_reminders(id)
     (7, some(packet)) => @cluster.lose(packet)
     (8..=9, some(packet)) => _ = @cluster.repeat(packet)
+    (10, _) => @cluster.send_goodbyes(4 + rng.below(2))
     (_, some(packet)) => @deliver(packet)
     (_, none) => {}
   }

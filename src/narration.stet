@@ -32,6 +32,8 @@ fn describe_body(body: Body) -> Text {
     :token(token) => "token of {token.count} for slot {token.slot.number}"
     :taken(slot) => "slot {slot.number} was taken"
     :declined(slot) => "slot {slot.number} is declined"
+    :goodbye(round) => "goodbye in round {round}"
+    :cleared(round) => "no slot is left from before round {round}"
     :ask_total => "what's the total?"
     :total(total) => "the total is {total}"
     :root_count(count) => "my count is {count}"

@@ -23,6 +23,8 @@ test describe_body {
   :token(Token { slot, count: 9 }) => "token of 9 for slot 7"
   :taken(slot)                     => "slot 7 was taken"
   :declined(slot)                  => "slot 7 is declined"
+  :goodbye(4)                      => "goodbye in round 4"
+  :cleared(4)                      => "no slot is left from before round 4"
   :ask_total                       => "what's the total?"
   :total(9)                        => "the total is 9"
   :root_count(9)                   => "my count is 9"

@@ -31,6 +31,9 @@ pub fn Network.connect(edit self, id: Id) { @online.add(id) }
 
 pub fn Network.disconnect(edit self, id: Id) { @online.swap_remove(id) }
 
+// The most ticks that any message or repeat can take.
+pub fn Network.longest_transit(self) -> Int { Int(@conditions.delay) * repeat_slowdown }
+
 // Stops losing and repeating messages. They still take their time.
 pub fn Network.heal(edit self) {
   @conditions = Conditions { ..@conditions, loss: 0, repeat: 0 }
@@ -52,7 +55,7 @@ pub fn Network.dispatch(edit self, edit cluster: Cluster, now: Int, edit events:
     } else {
       @schedule(packet, now, delay)
       if happens(edit @rng, @conditions.repeat) {
-        @schedule(cluster.repeat(packet), now, delay * repeat_slowdown)
+        @schedule(cluster.repeat(packet), now, @longest_transit())
         events.push(:repeated(message))
       }
     }

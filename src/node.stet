@@ -6,6 +6,12 @@
 //     token            ------->     adds the count, and forgets the slot
 //     forgets it       <-------     taken
 //
+// A stale offer, or one to a server that the sender then left, opens a slot that's never filled. So
+// before a phone goes, it has one more exchange with each edge that it made an offer to:
+//
+//     goodbye(round)   ------->     forgets any slot of an earlier round
+//     forgets the edge <-------     cleared(round)
+//
 // Any message may be lost, repeated or late. A node has to save each change before it sends the
 // messages that follow from it.
 
@@ -20,14 +26,16 @@ pub data Slot { number: Count, round: Count }
 pub data Token { slot: Slot, count: Count }
 
 pub type Body =
-  | offer(round: Count)  // The sender has taps to hand over.
-  | slot(Slot)           // The server has this slot open for the sender.
-  | token(Token)         // The sender has put its taps in this token.
-  | taken(Slot)          // The server has added the count of this slot's token.
-  | declined(Slot)       // The sender has no token for this slot, and will never make one.
-  | ask_total            // The sender wants a total to display.
-  | total(Count)         // At least this many taps have reached the server's tier.
-  | root_count(Count)    // This root has taken this many taps itself.
+  | offer(round: Count)    // The sender has taps to hand over.
+  | slot(Slot)             // The server has this slot open for the sender.
+  | token(Token)           // The sender has put its taps in this token.
+  | taken(Slot)            // The server has added the count of this slot's token.
+  | declined(Slot)         // The sender has no token for this slot, and will never make one.
+  | goodbye(round: Count)  // The phone declines every slot of an earlier round.
+  | cleared(round: Count)  // The edge has acted on that goodbye.
+  | ask_total              // The sender wants a total to display.
+  | total(Count)           // At least this many taps have reached the server's tier.
+  | root_count(Count)      // This root has taken this many taps itself.
 
 pub data Message { from: Id, to: Id, body: Body }
 
@@ -38,6 +46,8 @@ pub type Node {
   pub readonly held: Count = 0,
   pub readonly round: Count = 0,
   pub readonly tokens: Map<Id, Token> = Map(),  // by server
+  // The edges that a phone has made an offer to, and that have yet to answer its goodbye.
+  pub readonly edges_used: Set<Id> = Set(),
   pub readonly next_slot: Count = 0,
   pub readonly slots: Map<Id, Slot> = Map(),  // by sender
   pub readonly shown: Count = 0,              // the total that it displays
@@ -76,6 +86,9 @@ pub spec fn is_restart_of(before: Node, after: Node) -> Bool {
 
 // Whether it has handed over all of its taps, and knows that they were taken.
 pub fn Node.has_handed_over(self) -> Bool { @held == 0 and @tokens.is_empty() }
+
+// Whether a phone has nothing more to do with any edge.
+pub fn Node.may_leave(self) -> Bool { @has_handed_over() and @edges_used.is_empty() }
 
 // Returns the reply, if there is one.
 pub fn Node.receive(edit self, from: Id, body: Body) -> Body? {
@@ -127,9 +140,22 @@ pub fn Node.receive(edit self, from: Id, body: Body) -> Body? {
     (old @slots).has(sender) or (sender == from and body is :offer(_))
   }
 
+  // A goodbye is always answered. It removes a slot of an earlier round, and no other.
+  claim if body is :goodbye(round) {
+    open = (old @slots).get(from)
+    is_stale = open is some(slot) and slot.round < round
+    result == :cleared(round) and @slots.get(from) == if is_stale { none } else { open }
+  }
+
+  // A phone forgets an edge exactly when that edge answers a goodbye, with no tap made since.
+  claim every edge: Id {
+    is_cleared = from == edge and body == :cleared(@round) and @held == 0
+    @edges_used.has(edge) == ((old @edges_used).has(edge) and not is_cleared)
+  }
+
   // The slot is all that a server keeps about a sender. A field that remembered more would break
   // this.
-  claim if body is :offer(_) | :token(_) | :declined(_) | :ask_total {
+  claim if body is :offer(_) | :token(_) | :declined(_) | :goodbye(_) | :ask_total {
     identical(self, Node {
       ..old self,
       slots: @slots,
@@ -166,6 +192,14 @@ pub fn Node.receive(edit self, from: Id, body: Body) -> Body? {
     }
     :declined(slot) => {
       _ = @close_slot(from, slot)
+      none
+    }
+    :goodbye(round) => {
+      if @slots.get(from) is some(slot) and slot.round < round { _ = @slots.swap_remove(from) }
+      :cleared(round)
+    }
+    :cleared(round) => {
+      if round == @round and @held == 0 { @edges_used.swap_remove(from) }
       none
     }
     :ask_total => :total(@shown)
@@ -243,6 +277,37 @@ pub fn Node.requests(self, peer: Id) -> List<Message> {
   }
 
   ask = Message { from: @id, to: peer, body: :ask_total }
-  if @held == 0 or @tokens.has(peer) { return [ask] }
+  if not @has_offer_for(peer) { return [ask] }
   [Message { from: @id, to: peer, body: :offer(@round) }, ask]
+}
+
+fn Node.has_offer_for(self, peer: Id) -> Bool { @held > 0 and not @tokens.has(peer) }
+
+// A phone saves where its offer is going before it sends its requests, so that no crash or switch
+// can make it forget that edge.
+pub fn Node.prepare_requests(edit self, peer: Id) {
+  claim only_notes(peer, old self, self)
+
+  if @tier == :phone and @has_offer_for(peer) { @edges_used.add(peer) }
+}
+
+// The node is as it was, except that it may have added this edge to those that it has used.
+pub spec fn only_notes(edge: Id, before: Node, after: Node) -> Bool {
+  identical(after, Node { ..before, edges_used: after.edges_used })
+    and (every used in before.edges_used { after.edges_used.has(used) })
+    and (every used in after.edges_used { used == edge or before.edges_used.has(used) })
+}
+
+// What a phone sends now and then when it wants to leave. A goodbye can't harm the count, whenever
+// it's sent. But an offer that arrives after it opens a new slot, so the phone should wait until
+// none can still be on its way.
+pub fn Node.goodbyes(self) -> List<Message> {
+  claim if @has_handed_over() {
+    every to in @edges_used {
+      result.has(Message { from: @id, to, body: :goodbye(@round) })
+    }
+  }
+
+  if not @has_handed_over() { return [] }
+  @edges_used.map(to => Message { from: @id, to, body: :goodbye(@round) })
 }

@@ -93,6 +93,43 @@ test "a token for a silent edge doesn't hold up later taps" {
   expect other.held == 1 and phone.tokens.get(edge_id) == first_token
 }
 
+test "a phone may leave once each edge that it made an offer to has answered its goodbye" {
+  var phone = phone_with(3), edge = Node.edge(edge_id), other = Node.edge(other_edge_id)
+  phone.prepare_requests(edge_id)
+  _ = edge.receive(phone_id, :offer(0))
+  phone.restart()
+  phone.prepare_requests(other_edge_id)
+  expect phone.goodbyes().is_empty()
+
+  converse(edit phone, edit other, :offer(0))
+  expect phone.goodbyes()
+    == [edge_id, other_edge_id].map(to => Message { from: phone_id, to, body: :goodbye(1) })
+  converse(edit phone, edit other, :goodbye(1))
+  expect not phone.may_leave()
+  converse(edit phone, edit edge, :goodbye(1))
+  expect phone.may_leave() and phone.goodbyes().is_empty()
+  expect other.held == 3 and edge.held == 0 and edge.slots.is_empty()
+}
+
+test "a phone owes no goodbye to an edge that it only asked for the total" {
+  var phone = phone_with(0)
+  phone.prepare_requests(edge_id)
+  expect phone.may_leave()
+}
+
+test "a late goodbye and its answer don't disturb a later handover" {
+  var phone = phone_with(3), edge = Node.edge(edge_id)
+  converse(edit phone, edit edge, :offer(0))
+  phone.tap()
+  phone.prepare_requests(edge_id)
+  slot = edge.receive(phone_id, :offer(1)) else panic("no slot")
+  converse(edit phone, edit edge, :goodbye(1))
+  token = phone.receive(edge_id, slot) else panic("no token")
+  converse(edit phone, edit edge, :goodbye(1))
+  converse(edit phone, edit edge, token)
+  expect edge.held == 4 and phone.has_handed_over() and not phone.may_leave()
+}
+
 test "a phone shows its own taps at once, on top of the edge's total" {
   var phone = phone_with(3)
   expect phone.shown == 3

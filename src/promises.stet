@@ -40,6 +40,10 @@ pub spec fn is_true(body: Body, from: Node, to: Node) -> Bool {
     :taken(slot) => slot.number < from.next_slot and not is_open(slot, from, to)
     :declined(slot) =>
       slot.round < from.round and not (from.tokens.get(to.id) is some(token) and token.slot == slot)
+    :goodbye(round) => from.tier == :phone
+      and round <= from.round
+      and not (from.tokens.get(to.id) is some(token) and token.slot.round < round)
+    :cleared(round) => round <= to.round
     :ask_total => serves(to, from)
     :total(_) => serves(from, to)
     :root_count(count) => from.tier == :root and to.tier == :root and count <= from.held
@@ -53,13 +57,17 @@ pub spec fn is_true_message(message: Message, nodes: [Node]) -> Bool {
     and is_true(message.body, nodes[message.from], nodes[message.to])
 }
 
-// Each slot and token that the node keeps would be true if it sent it now.
+// Each slot and token that the node keeps would be true if it sent it now, and only a phone has
+// used any edges.
 pub spec fn keeps_true_records(node: Node, nodes: [Node]) -> Bool {
   (every server, token in node.tokens {
     server < nodes.size and is_true_token(token, nodes[server], node)
   })
     and (every sender, slot in node.slots {
       sender < nodes.size and is_true_slot(slot, node, nodes[sender])
+    })
+    and (every edge in node.edges_used {
+      node.tier == :phone and edge < nodes.size and nodes[edge].tier == :edge
     })
 }
 

@@ -8,7 +8,7 @@ pub data Settings {
   edges: Positive = 8,    // edge servers
   roots: Positive = 3,    // permanent roots
   ticks: Positive = 600,  // how long viewers keep arriving
-  linger: u32 = 60,       // how long a phone stays after its last handover
+  linger: u32 = 60,       // the least that a phone stays after its last handover
   delay: Positive = 3,    // the longest that a message takes
   loss: Percent = 10,     // chance that a message is lost
   repeat: Percent = 10,   // chance that a message comes twice

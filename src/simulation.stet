@@ -134,14 +134,15 @@ fn Simulation.run_viewer(edit self, edit viewer: Viewer, edit events: List<Event
     }
   }
 
-  // A phone stays on for a while, to decline any slots that its stale offers open.
   if viewer.taps_left == 0 and @cluster.nodes[viewer.id].has_handed_over() { viewer.lingered += 1 }
-  if viewer.lingered > @settings.linger {
+  if viewer.lingered > @settings.linger and @cluster.nodes[viewer.id].may_leave() {
     events.push(:left(viewer.id))
     return false
   }
 
-  @run_host(viewer.id, edit events)
+  // A phone makes no offers while it lingers, so by then none is left to arrive after a goodbye.
+  says_goodbye = viewer.lingered > @network.longest_transit()
+  @run_host(viewer.id, edit events, says_goodbye)
   true
 }
 
@@ -185,9 +186,9 @@ fn Simulation.wake(edit self, id: Id, edit events: List<Event>) -> Bool {
   true
 }
 
-fn Simulation.run_host(edit self, id: Id, edit events: List<Event>) {
+fn Simulation.run_host(edit self, id: Id, edit events: List<Event>, says_goodbye: Bool = false) {
   if @wants_to_switch(id) { @switch_server(id, edit events) }
-  if @now >= @hosts[id].next_reminder { @send_messages(id) }
+  if @now >= @hosts[id].next_reminder { @send_messages(id, says_goodbye) }
 
   // A crash comes at the worst time: this tick's changes are saved, and its messages aren't sent.
   if @is_live and happens(edit @rng, @settings.restart) {
@@ -212,7 +213,7 @@ fn Simulation.switch_server(edit self, id: Id, edit events: List<Event>) {
 }
 
 // Fires a node's timer.
-fn Simulation.send_messages(edit self, id: Id) {
+fn Simulation.send_messages(edit self, id: Id, says_goodbye: Bool) {
   spec sender = old @cluster.nodes[id]
   spec first = old @cluster.next_packet
   claim has_sent(sender.reminders(), first, @cluster.wire)
@@ -220,13 +221,22 @@ fn Simulation.send_messages(edit self, id: Id) {
     has_sent(sender.requests(@hosts[id].peer), first + sender.reminders().size, @cluster.wire)
   }
 
+  claim if sender.tier == :phone and says_goodbye {
+    goodbyes = @cluster.nodes[id].goodbyes()
+    has_sent(goodbyes, @cluster.next_packet - goodbyes.size, @cluster.wire)
+  }
+
   @hosts[id].next_reminder = @now + @reminder_interval()
   @cluster.send_reminders(id)
   if @cluster.nodes[id].tier == :root {
     for root in 0..@cluster.roots {
+      invariant @cluster.next_packet >= first + sender.reminders().size
+      invariant has_sent(sender.reminders(), first, @cluster.wire)
+
       if root != id { @cluster.send_requests(id, root) }
     }
   } else {
     @cluster.send_requests(id, @hosts[id].peer)
+    if says_goodbye { @cluster.send_goodbyes(id) }
   }
 }

@@ -241,20 +241,56 @@ test "viewers arrive throughout the first ticks, and tap in about half of theirs
   expect 2200 < ticks_spent.values().sum() < 2600  // for 1,200 taps
 }
 
-test "a phone stays until its last token is confirmed, and then lingers" {
-  linger = each(0, 1, 7)
-  var confirmed_at = Map<Id, Int>(), departures = 0
-  watch(Settings { ..calm, loss: 30, linger: u32(linger) }, (before, after, events) => {
+// How many ticks each phone stayed after its last token's confirmation. Checks that it left as soon
+// as it had lingered, and each edge that it made an offer to had answered its goodbye.
+fn stays(settings: Settings) -> List<Int> {
+  var confirmed_at = Map<Id, Int>(), cleared_at = Map<Id, Int>(), ticks = List<Int>()
+  var unanswered = Set<(Id, Id)>()  // by sender and server
+  watch(settings, (before, after, events) => {
+    for event in events {
+      match event {
+        :delivered(message) | :lost(message) if message.body is :offer(_) =>
+          unanswered.add((message.from, message.to))
+        :delivered(Message { from, to, body: :cleared(_) }) => if unanswered.swap_remove(
+          (to, from)
+        ) {
+          cleared_at[to] = after.now
+        }
+        else => {}
+      }
+    }
+
     for id, node in after.cluster.nodes {
       if node.tokens.size < before.cluster.nodes[id].tokens.size { confirmed_at[id] = after.now }
       if events.has(:left(id)) {
-        expect node.held == 0 and node.tokens.is_empty() and after.now == confirmed_at[id] + linger
-        departures += 1
+        expect node.held == 0 and node.tokens.is_empty()
+        expect unanswered.all(((sender, _)) => sender != id)
+        expect after.now == max(confirmed_at[id] + settings.linger, cleared_at[id])
+        ticks.push(after.now - confirmed_at[id])
       }
     }
   })
 
-  expect departures == 12
+  expect ticks.size == settings.viewers
+  ticks
+}
+
+test "a phone stays until its last token is confirmed, and then lingers and says goodbye" {
+  linger = each(0, 1, 7, 45, 200)
+  expect stays(Settings { ..calm, loss: 30, ticks: 200, linger: u32(linger) })
+    .all(stay => stay >= linger)
+}
+
+test "without losses or crashes, a phone goes within its linger or twenty delays" (
+  seed: u64,
+  delay: Few,
+  linger: u8,
+  repeat: Percent,
+  switch: Percent,
+) {
+  for stay in stays(Settings { ..calm, seed, delay, linger, repeat, switch }) {
+    expect linger <= stay <= max(Int(linger), 20 * Int(delay))
+  }
 }
 
 test "the ticks in which a phone is down don't count as lingering" {
@@ -265,13 +301,14 @@ test "the ticks in which a phone is down don't count as lingering" {
 }
 
 test "a slot that a phone declines in the tick in which it leaves is closed" {
-  hasty = Settings { ..calm, viewers: 40, repeat: 100, linger: 5 }
+  hasty = Settings { ..calm, viewers: 100, repeat: 100, linger: 5, delay: 1 }
   (cluster, _) = play(hasty)
   var last_answers = 0
   watch(hasty, (_, _, events) => {
     for event in events {
       if event is :delivered(Message { from, to, body: :slot(slot) }) and events.has(:left(to)) {
         expect cluster.nodes[from].slots.get(to) != slot
+        expect not events.has(:missed(Message { from: to, to: from, body: :declined(slot) }))
         last_answers += 1
       }
     }
@@ -282,19 +319,15 @@ test "a slot that a phone declines in the tick in which it leaves is closed" {
 
 type ShortStay = u32 where it <= 15
 
-test "without losses or crashes, a slot is only left behind if its phone never heard of it" (
+test "without losses or crashes, no slot is left behind" (
   seed: u64,
   delay: Few,
   linger: ShortStay,
   repeat: Percent,
   switch: Percent,
 ) {
-  (cluster, events) = play(Settings { ..calm, seed, delay, linger, repeat, switch })
-  for server in cluster.nodes {
-    for sender, slot in server.slots {
-      expect not events.has(:delivered(Message { from: server.id, to: sender, body: :slot(slot) }))
-    }
-  }
+  (cluster, _) = play(Settings { ..calm, seed, delay, linger, repeat, switch })
+  expect cluster.nodes.all(node => node.slots.is_empty())
 }
 
 // After every tick, looks at every slot of every server.
