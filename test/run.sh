@@ -21,6 +21,15 @@ expect_figure 'root 2' 2,000,000
 expect_figure 'slots at edges' 0
 expect_figure 'tokens on vanished phones' 0
 
+# However long the stream, most messages reach somebody.
+figure() { sed -n "s/^  $1  *//p" out | tr -d ,; }
+for size in 10000 20000; do
+  "$PROGRAM" --vanish 100 --viewers "$size" --ticks "$size" > out
+  offline=$(figure 'messages to or from offline nodes')
+  delivered=$(figure 'messages delivered')
+  [ "$offline" -lt "$delivered" ] || { echo "$offline offline, $delivered delivered"; exit 1; }
+done
+
 # Output that can't be written isn't a success.
 if [ -w /dev/full ]; then
   for option in --viewers=10 --trace --help; do
