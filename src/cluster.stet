@@ -26,6 +26,11 @@ pub type Cluster {
   // Only a tap, a restart or a message changes a node, so none can act on what it hasn't been told.
   // Sending requests only makes it note where they went.
   claim every method except [tap, restart, deliver, send_requests] { identical(@nodes, old @nodes) }
+  // A phone is sent nothing but answers. `deliver` sends one at most, `repeat` is the network's
+  // doing, and the private `send` is covered wherever it's called.
+  claim every method except [deliver, repeat, send] {
+    every packet, message in @wire { message.to < @servers or (old @wire).get(packet) == message }
+  }
   // A token is forgotten only after its count was taken.
   claim every method { forgets_only_what_was_taken(old @nodes, @nodes) }
   // A displayed total never falls, and never exceeds the taps really made.
@@ -174,6 +179,12 @@ pub fn Cluster.deliver(edit self, packet: PacketId) {
     @wire.get(old @next_packet) == Message { from: asked.to, to: asked.from, body }
   }
 
+  // The packet is used up, and all that's new on the wire is one answer to its sender.
+  claim every other, sent in @wire {
+    (other != packet and (old @wire).get(other) == sent)
+      or (other == old @next_packet and sent.from == asked.to and sent.to == asked.from)
+  }
+
   // A sender may be gone before it's asked again, so its first answer lets the server close a slot.
   claim if asked.body is :slot(slot) { answered.1 is some(body) and closes(body, slot) }
 
@@ -211,6 +222,7 @@ pub fn Cluster.deliver(edit self, packet: PacketId) {
 
 pub fn Cluster.lose(edit self, packet: PacketId) {
   require @wire.has(packet)
+  claim every other, message in @wire { other != packet and (old @wire).get(other) == message }
 
   _ = @wire.swap_remove(packet)
 }
@@ -218,6 +230,9 @@ pub fn Cluster.lose(edit self, packet: PacketId) {
 // Puts a copy of a packet on the wire, and returns the copy's id.
 pub fn Cluster.repeat(edit self, packet: PacketId) -> PacketId {
   require @wire.has(packet)
+  claim every other, message in @wire {
+    (old @wire).get(if other == result { packet } else { other }) == message
+  }
 
   @send(@wire[packet])
   @next_packet - 1

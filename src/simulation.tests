@@ -364,6 +364,38 @@ test "no edge ever has a slot for a phone that has left" (
   expect_no_slot_outlasts_its_phone(Settings { ..settings, loss, restart })
 }
 
+test "an edge never sends a phone more messages than it has received from it" (
+  seed: u64,
+  linger: ShortStay,
+  loss: Percent,
+  repeat: Percent,
+  switch: Percent,
+  vanish: Percent,
+) {
+  var simulation = Simulation(Settings { ..small, seed, linger, loss, repeat, switch, vanish })
+
+  // Both are by sender and receiver. The network's copies count as received, but not as sent.
+  var sent = Map<(Id, Id), Int>(), received = Map<(Id, Id), Int>()
+  while not simulation.is_over() {
+    for event in simulation.step() {
+      match event {
+        :delivered(message) | :lost(message) | :missed(message) =>
+          sent.get_or_insert((message.from, message.to), 0) += 1
+        :repeated(message) => sent.get_or_insert((message.from, message.to), 0) -= 1
+        else => {}
+      }
+
+      if event is :delivered(message) { received.increment((message.from, message.to)) }
+    }
+
+    var with_wire = copy sent
+    for _, message in simulation.cluster.wire { with_wire.increment((message.from, message.to)) }
+    for (from, to), count in with_wire {
+      if to >= simulation.cluster.servers { expect count <= (received.get((to, from)) else 0) }
+    }
+  }
+}
+
 test "a message only misses a node that's online if its sender has just crashed or vanished" (
   seed: u64,
   linger: ShortStay,
