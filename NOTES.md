@@ -1,11 +1,7 @@
 # Notes
 
 ## Open questions
-- **Should an edge ever stop reminding a phone of a slot?** Here it does so every period for good,
-  so that a phone that comes back can clear it. With leftover slots, that traffic grows with the
-  square of the stream's length: `--vanish 100 --viewers 40000 --ticks 40000` sends 58 million
-  messages to offline nodes, and delivers 1.5 million. The alternative is to remind less and less
-  often, which needs a timer for each slot.
+None.
 
 ## Rules that must always hold
 1. No tap is counted twice, however late a message arrives.
@@ -16,6 +12,9 @@
 6. No edge ever has a slot for a phone that has left without vanishing, and it keeps no other
    record of a phone. This rule alone may rely on no message taking more than ten times `--delay`.
 7. A node acts only on its own records, its timers and the messages that reach it.
+8. An edge sends a phone nothing but answers, one at most for each message that reaches it from that
+   phone.
+9. A phone that's still there can finish its handover, from any state, by its own retries.
 
 ## Other rules
 - Nodes are numbered from 0: the roots, then the edges, then the phones in order of arrival.
@@ -35,9 +34,9 @@
   random switches stop then, and the run goes on until the servers agree and the wire is empty.
   It doesn't wait for a crashed server whose saved state already agrees.
 - A message takes from 1 to `--delay` ticks, and its repeat up to ten times as long.
-- A node sends its offer, tokens and open slots again every `2 * delay + 1` ticks. It switches
-  server after three such periods of silence. Once the viewers have gone, servers that agree only
-  reply.
+- A node sends its offer and tokens again every `2 * delay + 1` ticks, and a root its open slots. A
+  node switches server after three such periods of silence. Once the viewers have gone, servers that
+  agree only reply.
 - A token can only go to the server that opened its slot, even after a switch. Later taps go to the
   new server meanwhile.
 - A crashed node is down for 1 to 20 ticks. It keeps its counts, slots, tokens and display, and a

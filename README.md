@@ -48,23 +48,26 @@ server switches:
 - No node's displayed total ever falls, or exceeds the taps made so far.
 - A token is forgotten only when its own server confirms its own slot, and by then that server has
   added its count.
-- All that a server keeps about a sender is one slot. It removes that when it takes the token or
-  the slot is declined, and only an offer makes a new one.
+- All that a server keeps about a sender is one slot. It removes that when it takes the token, the
+  slot is declined or a goodbye of a later round comes, and only an offer makes a new one.
+- A phone is sent nothing but answers, one at most for each of its messages that's delivered.
 - A node only changes by its own tap, its own restart or a message that reaches it, except that a
   phone notes where its offers go. Neither a tap nor a total touches its slots, its tokens or its
   round.
 
 These say what has to happen, and hold just as widely:
 
-- When a node's timer fires, it sends every token and open slot again. A phone or an edge also
-  offers what it holds, unless that server has yet to confirm a token.
+- When a node's timer fires, it sends every token again, and a root every open slot. A phone or an
+  edge also offers what it holds, unless that server has yet to confirm a token.
 - An offer gets a slot. The sender fills a slot of its own round with all that it holds, and
   declines any other, unless it still has that slot's token to send again. So its first answer to
   any slot lets the server close it. Every token is confirmed, and each of these replies goes on
   the wire.
-- No fault can wedge a handover. Whatever state a sender and a server are in, three exchanges that
-  get through undisturbed leave the server with all of the sender's taps, and no slot or token
-  between them.
+- No fault can wedge a handover. Whatever state an edge and a root are in, three exchanges that get
+  through undisturbed leave the root with all of the edge's taps, and no slot or token between them.
+- A phone needs only its own retries. Whatever state it and an edge are in, four such exchanges
+  leave the edge with all of its taps, and no token between them. If it has no token for another
+  edge, they leave no slot either, unless an offer had arrived after an earlier goodbye.
 - A display rises with the phone's own taps, and catches up with each total that its node hears.
 - A restarted node has forgotten the other roots' counts, and has kept everything else that's in
   node.stet.

@@ -42,7 +42,17 @@ fn Audit.follow(edit self, message: Message, before: Node, after: Node) {
   }
 }
 
-type Trial { cluster: Cluster = Cluster(2, 2, 2), audit: Audit = Audit {} }
+type Trial {
+  // Whether phones say goodbye while their offers are on the wire. That may leave slots at edges.
+  is_hasty: Bool,
+  cluster: Cluster = Cluster(2, 2, 2),
+  audit: Audit = Audit {},
+}
+
+fn Trial.say_goodbye(edit self, id: Id) {
+  is_early = @cluster.wire.any((_, message) => message.from == id and message.body is :offer(_))
+  if @is_hasty or not is_early { @cluster.send_goodbyes(id) }
+}
 
 fn Trial.deliver(edit self, packet: PacketId) {
   message = @cluster.wire[packet]
@@ -65,7 +75,7 @@ fn Trial.take_random_step(edit self, edit rng: random.Rng) {
     (6, _) => @cluster.send_reminders(id)
     (7, some(packet)) => @cluster.lose(packet)
     (8..=9, some(packet)) => _ = @cluster.repeat(packet)
-    (10, _) => @cluster.send_goodbyes(4 + rng.below(2))
+    (10, _) => @say_goodbye(4 + rng.below(2))
     (_, some(packet)) => @deliver(packet)
     (_, none) => {}
   }
@@ -81,12 +91,13 @@ fn Trial.run_without_faults(edit self) {
   for id in reverse 0..node_count {
     @cluster.send_reminders(id)
     @cluster.send_requests(id, peer_of(id, 0))
+    @say_goodbye(id)
     while @cluster.wire.keys().first() is some(packet) { @deliver(packet) }
   }
 }
 
 test "whatever the network does, each tap ends up at one root and nothing is left" (seed: u32) {
-  var trial = Trial {}, rng = random.new(seed)
+  var trial = Trial { is_hasty: each(false, true) }, rng = random.new(seed)
   for _ in 0..600 { trial.take_random_step(edit rng) }
   for _ in 0..5 { trial.run_without_faults() }
 
@@ -95,12 +106,13 @@ test "whatever the network does, each tap ends up at one root and nothing is lef
   expect at_roots.sorted() == List.filled_by(taps, tap => tap)
   expect trial.cluster.made == taps and trial.cluster.counted() == taps
   for node in trial.cluster.nodes {
-    expect node.shown == taps and node.slots.is_empty() and node.tokens.is_empty()
+    expect node.shown == taps and node.tokens.is_empty() and node.edges_used.is_empty()
+    expect node.slots.is_empty() or (trial.is_hasty and node.tier == :edge)
   }
 }
 
 test "whatever the network has done, any one handover can still be finished" (seed: u32) {
-  var trial = Trial {}, rng = random.new(seed)
+  var trial = Trial { is_hasty: each(false, true) }, rng = random.new(seed)
   for _ in 0..200 {
     trial.take_random_step(edit rng)
     id = rng.between(2, node_count - 1)
@@ -112,8 +124,15 @@ test "whatever the network has done, any one handover can still be finished" (se
       owed += trial.audit.in_token.get((server.id, slot.number))?.size else 0
     }
 
-    progress.finish_handover(edit sender, edit server)
+    if server.tier == :root {
+      progress.finish_with_root(edit sender, edit server)
+      expect not server.slots.has(id)
+    } else {
+      progress.finish_with_edge(edit sender, edit server)
+      if sender.has_handed_over() and not trial.is_hasty { expect not server.slots.has(id) }
+    }
+
     expect server.held == trial.audit.at_node[server.id].size + owed and sender.held == 0
-    expect not sender.tokens.has(server.id) and not server.slots.has(id)
+    expect not sender.tokens.has(server.id)
   }
 }

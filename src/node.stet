@@ -259,10 +259,15 @@ fn Node.answer_slot(edit self, server: Id, slot: Slot) -> Body {
 // token only fits the server that opened its slot, so it goes there even after a switch.
 pub fn Node.reminders(self) -> List<Message> {
   claim every to, token in @tokens { result.has(Message { from: @id, to, body: :token(token) }) }
-  claim every to, slot in @slots { result.has(Message { from: @id, to, body: :slot(slot) }) }
+  claim if @tier == :root {
+    every to, slot in @slots { result.has(Message { from: @id, to, body: :slot(slot) }) }
+  }
 
-  @tokens.map((to, token) => Message { from: @id, to, body: :token(token) })
-    + @slots.map((to, slot) => Message { from: @id, to, body: :slot(slot) })
+  tokens = @tokens.map((to, token) => Message { from: @id, to, body: :token(token) })
+
+  // An edge can't tell whether a phone is still there, so it leaves the retries to the phone.
+  if @tier == :edge { return tokens }
+  tokens + @slots.map((to, slot) => Message { from: @id, to, body: :slot(slot) })
 }
 
 // What a node sends now and then to a peer. A phone's peer is the edge that it's using, an edge's

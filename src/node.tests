@@ -79,10 +79,17 @@ test "when two edges open a slot for the same taps, only one gets them" {
   _ = edge.receive(phone_id, :offer(0))
   converse(edit phone, edit other, :offer(0))
 
-  expect edge.reminders() == [Message { from: edge_id, to: phone_id, body: :slot(first_slot) }]
+  expect edge.reminders().is_empty()
+  expect edge.receive(phone_id, :offer(0)) == :slot(first_slot)
   expect phone.receive(edge_id, :slot(first_slot)) == :declined(first_slot)
   _ = edge.receive(phone_id, :declined(first_slot))
   expect other.held == 3 and edge.held == 0 and edge.slots.is_empty()
+}
+
+test "a root reminds an edge of its open slot" {
+  var root = Node.root(0, 1)
+  _ = root.receive(edge_id, :offer(0))
+  expect root.reminders() == [Message { from: 0, to: edge_id, body: :slot(first_slot) }]
 }
 
 test "a token for a silent edge doesn't hold up later taps" {

@@ -32,6 +32,12 @@ pub spec fn is_true_token(token: Token, server: Node, sender: Node) -> Bool {
     and (sender.tokens.get(server.id) == token or not is_open(token.slot, server, sender))
 }
 
+// The phone still owes this edge a goodbye, which will clear a slot of this round. Taps that it
+// holds will end its round first.
+pub spec fn will_clear(round: Count, edge: Node, phone: Node) -> Bool {
+  phone.edges_used.has(edge.id) and (round < phone.round or phone.held > 0)
+}
+
 pub spec fn is_true(body: Body, from: Node, to: Node) -> Bool {
   match body {
     :offer(round) => is_true_offer(round, to, from)
