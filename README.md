@@ -55,19 +55,25 @@ server switches:
   phone notes where its offers go. Neither a tap nor a total touches its slots, its tokens or its
   round.
 
-These say what has to happen, and hold just as widely:
+This holds in any such order in which no phone says goodbye while an offer of its own is on the wire:
+
+- No edge has a slot for a phone that has left without vanishing, then or later, so long as that
+  phone isn't tapped again.
+
+These say what has to happen, and hold in any order at all:
 
 - When a node's timer fires, it sends every token again, and a root every open slot. A phone or an
-  edge also offers what it holds, unless that server has yet to confirm a token.
+  edge also offers what it holds, unless that server has yet to confirm a token. A phone that has
+  handed over, and is saying goodbye, says it to each edge that has yet to answer.
 - An offer gets a slot. The sender fills a slot of its own round with all that it holds, and
   declines any other, unless it still has that slot's token to send again. So its first answer to
-  any slot lets the server close it. Every token is confirmed, and each of these replies goes on
-  the wire.
+  any slot lets the server close it. Every token and goodbye is confirmed, and each of these replies
+  goes on the wire.
 - No fault can wedge a handover. Whatever state an edge and a root are in, three exchanges that get
   through undisturbed leave the root with all of the edge's taps, and no slot or token between them.
 - A phone needs only its own retries. Whatever state it and an edge are in, four such exchanges
   leave the edge with all of its taps, and no token between them. If it has no token for another
-  edge, they leave no slot either, unless an offer had arrived after an earlier goodbye.
+  edge, they leave no slot either, unless a phone has said goodbye too early, as above.
 - A display rises with the phone's own taps, and catches up with each total that its node hears.
 - A restarted node has forgotten the other roots' counts, and has kept everything else that's in
   node.stet.
@@ -93,7 +99,9 @@ And of the figures that the command works out:
 - That a run does end once the faults stop, and that nodes keep asking for totals until then.
 - That only phones that vanished strand taps, and that a stream without faults leaves no slots or
   tokens.
-- That no edge ever has a slot for a phone that has left without vanishing.
+- That a phone's wait outlasts all of its offers, and that it isn't tapped once it has left. The
+  proof that it leaves no slot needs both, so whole runs are also checked for such a slot at every
+  tick.
 - That a phone stays at least `--linger` ticks, and without losses or crashes no longer than that or
   twenty times `--delay`, whichever is more.
 - That what a node puts on the wire is sent, unless it crashes or vanishes in that tick.
@@ -112,8 +120,9 @@ And of the figures that the command works out:
 | node.stet | The rules that one node follows. Start here. |
 | cluster.stet | All the nodes and the wire between them, with the claims about the whole system |
 | promises.stet, tally.stet | The definitions and lemmas behind those claims |
+| clearing.stet | The same for the claim that a phone leaves no slot |
 | progress.stet | The proof that a handover can always finish. The command doesn't run it. |
 | network.stet, simulation.stet, event.stet | Time and chance: faults, viewers and timers |
 | settings.stet, report.stet, narration.stet, main.stet | The command |
 
-NOTES.md has the open questions, and the choices that SPEC.md leaves to the program.
+NOTES.md has the rules that must always hold, and the choices that SPEC.md leaves to the program.

@@ -1,5 +1,6 @@
 // All the nodes, and the messages on the wire between them. There's no time or chance here. A
 // caller decides what happens next, in any order that it likes.
+import ./clearing { has_no_offer_from, strands_no_slot, will_clear_every_slot }
 import ./node { Body, Count, Id, Message, Node, Slot, Tier, is_restart_of, only_notes }
 import ./promises { are_consistent, is_open, is_true_message }
 import ./tally { knows_no_more_than_roots_hold, reached }
@@ -14,6 +15,8 @@ pub type Cluster {
   pub readonly wire: Map<PacketId, Message> = Map(),
   // Packets are numbered in the order that they're sent.
   pub readonly next_packet: PacketId = 0,
+  // Whether any phone has said goodbye while an offer of its own was on the wire.
+  pub readonly had_early_goodbye: ProofOnly<Bool> = proof_only(false),
 }
   claim @roots <= @nodes.size and every id, node in @nodes { (node.tier == :root) == (id < @roots) }
   claim @servers <= @nodes.size
@@ -42,6 +45,16 @@ pub type Cluster {
   }
   claim every _, message in @wire { is_true_total(message, @nodes) }
   claim every root in @nodes[..@roots] { knows_no_more_than_roots_hold(root, @nodes[..@roots]) }
+  // Unless a goodbye was early, each slot at an edge will be cleared before its phone may leave.
+  claim every method except [send_goodbyes] { @had_early_goodbye == old @had_early_goodbye }
+  claim @had_early_goodbye or will_clear_every_slot(@nodes)
+  claim @had_early_goodbye or every _, message in @wire { strands_no_slot(message, @nodes, @wire) }
+  // Once it may leave, only a new tap can change that.
+  claim every method except [tap] {
+    @had_early_goodbye or every id, node in old @nodes {
+      if node.tier == :phone and node.may_leave() { @nodes[id].may_leave() }
+    }
+  }
 
 // A token stays as it is for as long as its slot is open. Its slot closes only in a step that adds
 // the token's count to what the server holds.
@@ -79,6 +92,7 @@ pub spec fn has_sent(messages: [Message], first: PacketId, wire: Map<PacketId, M
 pub fn Cluster.new(roots: Size, edges: Size, phones: Size) -> Cluster {
   claim result.roots == roots and result.servers == roots + edges
   claim result.nodes.size == roots + edges + phones and result.made == 0
+  claim not result.had_early_goodbye
 
   nodes = List.filled_by(roots + edges + phones, id => {
     if id < roots {
@@ -147,6 +161,7 @@ pub fn Cluster.send_reminders(edit self, id: Id) {
 pub fn Cluster.send_goodbyes(edit self, id: Id) {
   require id < @nodes.size
   claim has_sent(old @nodes[id].goodbyes(), old @next_packet, @wire)
+  claim @had_early_goodbye == (old @had_early_goodbye or not has_no_offer_from(id, old @wire))
 
   // What was sent before stays on the wire.
   claim @next_packet == old @next_packet + old @nodes[id].goodbyes().size
@@ -154,7 +169,12 @@ pub fn Cluster.send_goodbyes(edit self, id: Id) {
     packet >= old @next_packet or @wire.get(packet) == message
   }
 
-  for message in @nodes[id].goodbyes() { @send(message) }
+  @had_early_goodbye = proof_only(@had_early_goodbye or not has_no_offer_from(id, @wire))
+  for message in @nodes[id].goodbyes() {
+    invariant @had_early_goodbye or has_no_offer_from(id, @wire)
+
+    @send(message)
+  }
 }
 
 // Only claims call this, since they can't call a method that edits its node.
@@ -189,15 +209,30 @@ pub fn Cluster.deliver(edit self, packet: PacketId) {
   claim if asked.body is :slot(slot) { answered.1 is some(body) and closes(body, slot) }
 
   message = @wire[packet]
+  spec wire_before = @wire
   @lose(packet)
   spec before = @nodes
   reply = @nodes[message.to].receive(message.from, message.body)
   prove reply == answered.1
 
+  // Each slot at an edge will still be cleared.
+  prove clearing.keeps_track(message, before[message.to], @nodes[message.to])
+  proof if not @had_early_goodbye {
+    clearing.holds_after_delivery(packet, wire_before, @wire, before, @nodes)
+  }
+
   // The step keeps every promise, and can only move taps up a tier.
   prove are_consistent(@nodes)
   prove tally.only_deals_with(message.from, before[message.to], @nodes[message.to])
   prove tally.is_fair_exchange(before[message.to], @nodes[message.to], before[message.from])
+  spec received = tally.untaken(before[message.from], before[message.to])
+    - tally.untaken(before[message.from], @nodes[message.to])
+  prove received == 0
+    or (received > 0 and promises.serves(before[message.to], before[message.from]))
+  prove if message.body is :token(_) {
+    @nodes[message.to].shown == before[message.to].shown + received
+  }
+
   proof tally.reached_after_step(:phone, before, @nodes, message.to, message.from)
   proof tally.reached_after_step(:edge, before, @nodes, message.to, message.from)
   proof tally.reached_after_step(:root, before, @nodes, message.to, message.from)
@@ -240,9 +275,24 @@ pub fn Cluster.repeat(edit self, packet: PacketId) -> PacketId {
 
 fn Cluster.send(edit self, message: Message) {
   proved require is_true_message(message, @nodes) and is_true_total(message, @nodes)
+  proved require @had_early_goodbye or strands_no_slot(message, @nodes, @wire)
+  proved require message.body is not :offer(_)
+    or @nodes[message.from].held > 0
+    or not has_no_offer_from(message.from, @wire)
 
   @wire[@next_packet] = message
   @next_packet += 1
+}
+
+pub fn Cluster.may_leave(self, phone: Id) -> Bool {
+  require phone < @nodes.size and @nodes[phone].tier == :phone
+
+  // No server has a slot for a phone that may leave.
+  claim if result and not @had_early_goodbye {
+    every server in @nodes { not server.slots.has(phone) }
+  }
+
+  @nodes[phone].may_leave()
 }
 
 // The taps that have reached the roots.

@@ -1,7 +1,7 @@
 // Proves that no fault can wedge a handover. The command doesn't call this: it's here for its
 // claims, which hold for any two nodes in any state.
+import ./clearing { will_clear }
 import ./node { Body, Id, Message, Node }
-import ./promises { will_clear }
 import ./tally { untaken }
 
 // A phone's timer fires four times, and each time the messages of its handover with this edge get

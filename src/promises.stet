@@ -32,12 +32,6 @@ pub spec fn is_true_token(token: Token, server: Node, sender: Node) -> Bool {
     and (sender.tokens.get(server.id) == token or not is_open(token.slot, server, sender))
 }
 
-// The phone still owes this edge a goodbye, which will clear a slot of this round. Taps that it
-// holds will end its round first.
-pub spec fn will_clear(round: Count, edge: Node, phone: Node) -> Bool {
-  phone.edges_used.has(edge.id) and (round < phone.round or phone.held > 0)
-}
-
 pub spec fn is_true(body: Body, from: Node, to: Node) -> Bool {
   match body {
     :offer(round) => is_true_offer(round, to, from)
@@ -47,9 +41,10 @@ pub spec fn is_true(body: Body, from: Node, to: Node) -> Bool {
     :declined(slot) =>
       slot.round < from.round and not (from.tokens.get(to.id) is some(token) and token.slot == slot)
     :goodbye(round) => from.tier == :phone
+      and to.tier == :edge
       and round <= from.round
       and not (from.tokens.get(to.id) is some(token) and token.slot.round < round)
-    :cleared(round) => round <= to.round
+    :cleared(round) => to.tier == :phone and round <= to.round
     :ask_total => serves(to, from)
     :total(_) => serves(from, to)
     :root_count(count) => from.tier == :root and to.tier == :root and count <= from.held

@@ -122,6 +122,10 @@ fn Simulation.run_viewers(edit self, edit events: List<Event>) {
 
 // Returns false if the viewer has gone.
 fn Simulation.run_viewer(edit self, edit viewer: Viewer, edit events: List<Event>) -> Bool {
+  claim if not result and events.last() != :vanished(viewer.id) {
+    viewer.lingered > @settings.linger and @cluster.nodes[viewer.id].may_leave()
+  }
+
   if not @wake(viewer.id, edit events) { return true }
   if viewer.taps_left > 0 and happens(edit @rng, tap_chance) {
     viewer.taps_left -= 1
@@ -135,7 +139,7 @@ fn Simulation.run_viewer(edit self, edit viewer: Viewer, edit events: List<Event
   }
 
   if viewer.taps_left == 0 and @cluster.nodes[viewer.id].has_handed_over() { viewer.lingered += 1 }
-  if viewer.lingered > @settings.linger and @cluster.nodes[viewer.id].may_leave() {
+  if viewer.lingered > @settings.linger and @cluster.may_leave(viewer.id) {
     events.push(:left(viewer.id))
     return false
   }

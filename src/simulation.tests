@@ -364,6 +364,43 @@ test "no edge ever has a slot for a phone that has left" (
   expect_no_slot_outlasts_its_phone(Settings { ..settings, loss, restart })
 }
 
+// The proof that a phone leaves no slot takes this for granted.
+test "no phone says goodbye while an offer of its own is on the wire" (
+  seed: u64,
+  delay: Few,
+  linger: ShortStay,
+  switch: Percent,
+) {
+  // Only a quick handover and a slow repeat come close, so every message is repeated.
+  var simulation = Simulation(Settings { ..small, seed, delay, linger, switch, repeat: 100 })
+  while not simulation.is_over() {
+    _ = simulation.step()
+    wire = simulation.cluster.wire
+    for _, message in wire {
+      if message.body is :goodbye(_) {
+        expect not wire.any((_, other) => other.from == message.from and other.body is :offer(_))
+      }
+    }
+  }
+}
+
+test "a phone says goodbye in the first period after ten delays of lingering" {
+  var confirmed_at = Map<Id, Int>(), waits = Map<Id, Int>()
+  watch(Settings { ..calm, viewers: 100, linger: 0 }, (before, after, _) => {
+    for id, node in after.cluster.nodes {
+      if node.tokens.size < before.cluster.nodes[id].tokens.size { confirmed_at[id] = after.now }
+    }
+
+    for message in sent_between(before, after) {
+      if message.body is :goodbye(_) {
+        waits[message.from] = after.now - confirmed_at[message.from]
+      }
+    }
+  })
+
+  expect Set.of(waits.values()).keys().sorted() == [30, 31, 32, 33, 34, 35, 36]
+}
+
 test "an edge never sends a phone more messages than it has received from it" (
   seed: u64,
   linger: ShortStay,
