@@ -93,6 +93,47 @@ test "the trace shows a handover step by step, and doesn't change the run" with 
   })
 }
 
+test "a stream with no viewers prints just this" with scenarios {
+  with_tool(() => {
+    empty = "--viewers 0 --edges 1 --roots 1 --ticks 1 --delay 1"
+    expect output_of("{empty} --loss 0 --repeat 0 --restart 0 --trace") == """
+      1: the stream ends, and the faults stop
+      2: edge 1 -> root 0: what's the total?
+      3: root 0 -> edge 1: the total is 0
+
+      tick  watching  made  counted  root shows  edge shows  phone shows  slots  tokens
+         1         0     0        0           0           0            0      0       0
+         2         0     0        0           0           0            0      0       0
+         3         0     0        0           0           0            0      0       0
+
+      Totals
+        taps made                                      0
+        counted at the roots                           0
+        stranded on vanished phones                    0
+
+      Displays
+        root 0                                         0
+
+      Leftover bookkeeping
+        slots at edges                                 0
+        most slots at edges at once                    0
+        slots at roots                                 0
+        tokens at edges                                0
+        tokens on vanished phones                      0
+
+      Traffic and faults
+        messages delivered                             2
+        messages lost                                  0
+        messages repeated                              0
+        messages to or from offline nodes              0
+        crashes                                        0
+        server switches                                0
+        phones that vanished                           0
+
+      """
+  })
+}
+
 test "the report agrees with the trace above it" with scenarios {
   with_tool(() => {
     output = output_of("--viewers 10 --taps 5 --ticks 30 --linger 5 --vanish 30 --trace")
