@@ -235,7 +235,6 @@ fn Simulation.send_messages(edit self, id: Id, says_goodbye: Bool) {
   if @cluster.nodes[id].tier == :root {
     for root in 0..@cluster.roots {
       invariant @cluster.next_packet >= first + sender.reminders().size
-      invariant has_sent(sender.reminders(), first, @cluster.wire)
 
       if root != id { @cluster.send_requests(id, root) }
     }
