@@ -34,7 +34,7 @@ nodes crash and switch servers. It prints a timeline, the totals and the leftove
 
 The same options and `--seed` give the same run. It exits with 2 for a bad option, 141 if its
 reader goes away, and 3 if its output can't be written for another reason. A million viewers take
-about a minute and 400 MB. Each root talks to every other, so time and memory grow at least with the
+about a minute and 500 MB. Each root talks to every other, so time and memory grow at least with the
 square of `--roots`.
 
 ## What's proved
