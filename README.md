@@ -55,7 +55,7 @@ server switches:
   phone notes where its offers go. Neither a tap nor a total touches its slots, its tokens or its
   round.
 
-This holds in any such order in which no phone says goodbye while an offer of its own is on the wire:
+This holds too, as long as no phone says goodbye while an offer of its own is on the wire:
 
 - No edge has a slot for a phone that has left without vanishing, then or later, so long as that
   phone isn't tapped again.

@@ -147,7 +147,13 @@ pub fn Cluster.send_requests(edit self, id: Id, peer: Id) {
 
   requests = @nodes[id].requests(peer)
   @nodes[id].prepare_requests(peer)
-  for message in requests { @send(message) }
+  for at, message in requests {
+    // Without these, the proof takes a long search.
+    invariant @next_packet == old @next_packet + at
+    invariant has_sent(requests[..at], old @next_packet, @wire)
+
+    @send(message)
+  }
 }
 
 pub fn Cluster.send_reminders(edit self, id: Id) {
