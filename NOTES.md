@@ -11,13 +11,38 @@ None.
 5. A token is forgotten only after evidence that its count was taken.
 6. No edge ever has a slot for a phone that has left without vanishing, and it keeps no other
    record of a phone. This rule alone may rely on no message taking more than ten times `--delay`.
+   A script has no clock, so there a goodbye is refused while the phone has an offer on the wire.
 7. A node acts only on its own records, its timers and the messages that reach it.
 8. An edge sends a phone nothing but answers, one at most for each message that reaches it from that
    phone.
 9. A phone that's still there can finish its handover, from any state, by its own retries.
+10. In every summary of a script, the taps made equal those on phones, at edges and counted,
+    together.
+11. No script can break any of these rules.
 
 ## Other rules
 - Nodes are numbered from 0: the roots, then the edges, then the phones in order of arrival.
+- A token can only go to the server that opened its slot, even after a switch. Later taps go to the
+  new server meanwhile.
+- A phone's display rises at once with its own taps. Displays may lag, and needn't agree mid-stream.
+- A vanished phone's slots stay, since its token may only be late.
+- A crashed node keeps its counts, slots, tokens and display, and a phone the edges that it owes a
+  goodbye. A root loses what it heard from other roots.
+
+### In a script
+- Lines may end in CR LF, a leading byte-order mark is skipped, and a comment may hold any bytes.
+- Words are in lower case. A number is digits alone, and any leading zeros are echoed as written.
+- A script with no steps is refused at the line after its last, so an empty one at line 1.
+- `--help` and a second `--script` count as other options, so they exit 2 beside `--script`.
+- A timer may name a server that's down. A message may be delivered, lost or repeated after its
+  sender has crashed or left.
+- A phone may be tapped after its goodbye. It then ignores answers to that goodbye that have yet to
+  reach it, and owes those edges another before it can leave.
+- A phone that owes no goodbye may leave without one, and its `goodbye` sends nothing.
+- The summary's slots and tokens are those of all nodes, even ones that are down. A token is listed
+  until its sender forgets it, though its taps may have been taken.
+
+### In a seeded run
 - Viewers arrive at random during the first `--ticks` ticks. Each taps in about half of its ticks
   until it has made `--taps` taps.
 - Unless it vanishes, a phone stays until its last token is confirmed, and then lingers for at least
@@ -28,7 +53,6 @@ None.
   filled or declined stays open until that goodbye.
 - With no losses or crashes, a phone goes within `--linger` or twenty times `--delay` ticks of its
   last token's confirmation, whichever is more.
-- A vanished phone's slots stay, since its token may only be late.
 - A vanished phone's taps that reached no edge don't count. They're reported as stranded.
 - The stream ends when `--ticks` have passed and the last tap is made. Losses, repeats, crashes and
   random switches stop then, and the run goes on until the servers agree and the wire is empty.
@@ -37,12 +61,8 @@ None.
 - A node sends its offer and tokens again every `2 * delay + 1` ticks, and a root its open slots. A
   node switches server after three such periods of silence. Once the viewers have gone, servers that
   agree only reply.
-- A token can only go to the server that opened its slot, even after a switch. Later taps go to the
-  new server meanwhile.
-- A crashed node is down for 1 to 20 ticks. It keeps its counts, slots, tokens and display, and a
-  phone the edges that it owes a goodbye. It loses its unsent messages, its timers for retries and
-  silence, its choice of server and what it heard from other roots.
-- A phone's display rises at once with its own taps. Displays may lag, and needn't agree mid-stream.
+- A crashed node is down for 1 to 20 ticks. It loses its unsent messages, its timers for retries and
+  silence, and its choice of server.
 - The timeline has at most 20 rows. Each "shows" column is the highest display in that tier, and
   phones that have gone are still included there and under "tokens".
 - "Most slots at edges at once" is the most that were open at the end of any tick.
