@@ -113,15 +113,15 @@ table peer_tier(tier: Tier) -> Tier {
   :edge or :root => :root
 }
 
-pub fn Cluster.tap(edit self, phone: Id) {
+pub fn Cluster.tap(edit self, phone: Id, times: Count = 1) {
   require phone < @nodes.size and @nodes[phone].tier == :phone
-  claim @made == old @made + 1 and @nodes[phone].shown == old @nodes[phone].shown + 1
+  claim @made == old @made + times and @nodes[phone].shown == old @nodes[phone].shown + times
   claim changes_only(phone, old @nodes, @nodes)
 
   spec before = @nodes
-  @nodes[phone].tap()
+  @nodes[phone].tap(times)
   proof tally.reached_after_tap(before, @nodes, phone)
-  @made += 1
+  @made += times
 }
 
 pub fn Cluster.restart(edit self, id: Id) {

@@ -136,3 +136,10 @@ test "whatever the network has done, any one handover can still be finished" (se
     expect not sender.tokens.has(server.id)
   }
 }
+
+test "many taps at once are the same as one at a time" (times: u8) {
+  var at_once = Cluster(2, 2, 2), singly = Cluster(2, 2, 2)
+  at_once.tap(4, times)
+  for _ in 0..times { singly.tap(4) }
+  expect at_once.nodes == singly.nodes and at_once.made == times
+}

@@ -64,11 +64,11 @@ pub fn Node.root(id: Id, roots: Size) -> Node {
   Node { id, tier: :root, root_counts: List.filled(roots, 0) }
 }
 
-pub fn Node.tap(edit self) {
-  claim @held == old @held + 1 and @shown == old @shown + 1
+pub fn Node.tap(edit self, times: Count = 1) {
+  claim @held == old @held + times and @shown == old @shown + times
   claim identical(self, Node { ..old self, held: @held, shown: @shown })
 
-  @gain(1)
+  @gain(times)
 }
 
 // Drops what wasn't saved.
