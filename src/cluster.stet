@@ -156,17 +156,28 @@ pub fn Cluster.send_requests(edit self, id: Id, peer: Id) {
   }
 }
 
-pub fn Cluster.send_reminders(edit self, id: Id) {
-  require id < @nodes.size
-  claim has_sent(old @nodes[id].reminders(), old @next_packet, @wire)
-  claim @next_packet == old @next_packet + old @nodes[id].reminders().size
+// How a node's tokens, slots or goodbyes are numbered. A seeded run draws each packet's fate in
+// turn, so sorting them there would change what its seed plays.
+pub type Order = as_kept | by_receiver
 
-  for message in @nodes[id].reminders() { @send(message) }
+fn in_order(take messages: List<Message>, order: Order) -> List<Message> {
+  match order {
+    :as_kept => messages
+    :by_receiver => messages.sorted_by(message => message.to)
+  }
 }
 
-pub fn Cluster.send_goodbyes(edit self, id: Id) {
+pub fn Cluster.send_reminders(edit self, id: Id, order: Order = :as_kept) {
   require id < @nodes.size
-  claim has_sent(old @nodes[id].goodbyes(), old @next_packet, @wire)
+  claim has_sent(in_order(old @nodes[id].reminders(), order), old @next_packet, @wire)
+  claim @next_packet == old @next_packet + old @nodes[id].reminders().size
+
+  for message in in_order(@nodes[id].reminders(), order) { @send(message) }
+}
+
+pub fn Cluster.send_goodbyes(edit self, id: Id, order: Order = :as_kept) {
+  require id < @nodes.size
+  claim has_sent(in_order(old @nodes[id].goodbyes(), order), old @next_packet, @wire)
   claim @had_early_goodbye == (old @had_early_goodbye or not has_no_offer_from(id, old @wire))
 
   // What was sent before stays on the wire.
@@ -176,7 +187,7 @@ pub fn Cluster.send_goodbyes(edit self, id: Id) {
   }
 
   @had_early_goodbye = proof_only(@had_early_goodbye or not has_no_offer_from(id, @wire))
-  for message in @nodes[id].goodbyes() {
+  for message in in_order(@nodes[id].goodbyes(), order) {
     invariant @had_early_goodbye or has_no_offer_from(id, @wire)
 
     @send(message)

@@ -143,3 +143,29 @@ test "many taps at once are the same as one at a time" (times: u8) {
   for _ in 0..times { singly.tap(4) }
   expect at_once.nodes == singly.nodes and at_once.made == times
 }
+
+fn Cluster.receivers_since(self, first: PacketId) -> List<Id> {
+  List.filled_by(@next_packet - first, at => @wire[first + at].to)
+}
+
+test "tokens and goodbyes go by receiver only if that's asked for" {
+  order = each(Order.all)
+  expected: List<Id> = if order == :by_receiver { [2, 3] } else { [3, 2] }
+  var cluster = Cluster(2, 2, 2)
+  for edge in [3, 2] {
+    cluster.tap(4)
+    offer = cluster.next_packet
+    cluster.send_requests(4, edge)
+    cluster.deliver(offer)
+    cluster.deliver(cluster.next_packet - 1)
+  }
+
+  first_token = cluster.next_packet
+  cluster.send_reminders(4, order)
+  expect cluster.receivers_since(first_token) == expected
+
+  while cluster.wire.keys().first() is some(packet) { cluster.deliver(packet) }
+  first_goodbye = cluster.next_packet
+  cluster.send_goodbyes(4, order)
+  expect cluster.receivers_since(first_goodbye) == expected
+}
