@@ -337,16 +337,31 @@ pub fn Cluster.on_phones(self) -> Int {
 
   proof tally.reached_is_ordered(@nodes)
   proof tally.reached_when_edges_handed_over(@nodes)
-  proof tally.phones_have_the_rest(@nodes)
+  proof tally.each_tier_has_the_rest(@nodes)
+  @in_care_of(:phone)
+}
+
+// The taps that edges hold, and those in their tokens that weren't taken.
+pub fn Cluster.at_edges(self) -> Int {
+  // They're exactly the taps that have reached an edge, and no root.
+  claim result == reached(:edge, @nodes) - reached(:root, @nodes)
+
+  proof tally.each_tier_has_the_rest(@nodes)
+  @in_care_of(:edge)
+}
+
+fn Cluster.in_care_of(self, tier: Tier) -> Int {
+  claim result == tally.at_tier(tier, @nodes)
+
   var taps = 0
-  for id, phone in @nodes {
-    invariant taps == @nodes[..id].sum(node => if node.tier == :phone {
+  for id, sender in @nodes {
+    invariant taps == @nodes[..id].sum(node => if node.tier == tier {
       tally.in_care_of(node, @nodes)
     } else {
       0
     })
 
-    if phone.tier == :phone { taps += phone.held + @in_untaken_tokens(phone) }
+    if sender.tier == tier { taps += sender.held + @in_untaken_tokens(sender) }
   }
 
   taps

@@ -169,3 +169,17 @@ test "tokens and goodbyes go by receiver only if that's asked for" {
   cluster.send_goodbyes(4, order)
   expect cluster.receivers_since(first_goodbye) == expected
 }
+
+test "a token's taps are its sender's until its server takes them" (seed: u32) {
+  var trial = Trial { is_hasty: false }, rng = random.new(seed)
+  for _ in 0..300 {
+    trial.take_random_step(edit rng)
+    var at_edges = trial.audit.at_node[2..4].sum(taps => taps.size)
+    var on_phones = trial.audit.at_node[4..].sum(taps => taps.size)
+    for (server, _), taps in trial.audit.in_token {
+      if server < 2 { at_edges += taps.size } else { on_phones += taps.size }
+    }
+
+    expect trial.cluster.at_edges() == at_edges and trial.cluster.on_phones() == on_phones
+  }
+}

@@ -49,9 +49,14 @@ pub proof fn reached_when_edges_handed_over(nodes: [Node]) {
   }
 }
 
-pub proof fn phones_have_the_rest(nodes: [Node]) {
-  claim reached(:phone, nodes) - reached(:edge, nodes)
-    == nodes.sum(node => if node.tier == :phone { in_care_of(node, nodes) } else { 0 })
+// The taps that are at this tier now.
+pub spec fn at_tier(tier: Tier, nodes: [Node]) -> Int {
+  nodes.sum(node => if node.tier == tier { in_care_of(node, nodes) } else { 0 })
+}
+
+pub proof fn each_tier_has_the_rest(nodes: [Node]) {
+  claim reached(:phone, nodes) - reached(:edge, nodes) == at_tier(:phone, nodes)
+  claim reached(:edge, nodes) - reached(:root, nodes) == at_tier(:edge, nodes)
 }
 
 // Going through a sender's first tokens finds the same taps as going through their servers.
