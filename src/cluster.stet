@@ -7,6 +7,8 @@ import ./tally { knows_no_more_than_roots_hold, reached }
 
 pub type PacketId = Int
 
+pub const first_packet: PacketId = 1  // A script names messages by these numbers.
+
 pub type Cluster {
   pub readonly roots: Size,
   pub readonly servers: Size,      // the roots and the edges
@@ -14,7 +16,7 @@ pub type Cluster {
   pub readonly made: Count = 0,    // the taps really made, which no node can see
   pub readonly wire: Map<PacketId, Message> = Map(),
   // Packets are numbered in the order that they're sent.
-  pub readonly next_packet: PacketId = 0,
+  pub readonly next_packet: PacketId = first_packet,
   // Whether any phone has said goodbye while an offer of its own was on the wire.
   pub readonly had_early_goodbye: ProofOnly<Bool> = proof_only(false),
 }
@@ -108,7 +110,7 @@ pub fn Cluster.new(roots: Size, edges: Size, phones: Size) -> Cluster {
 }
 
 // The tier of a node's peers.
-table peer_tier(tier: Tier) -> Tier {
+pub table peer_tier(tier: Tier) -> Tier {
   :phone         => :edge
   :edge or :root => :root
 }

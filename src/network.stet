@@ -1,6 +1,6 @@
 // Decides what becomes of each packet on a cluster's wire, and when.
 import random
-import ./cluster { Cluster, PacketId }
+import ./cluster { Cluster, PacketId, first_packet }
 import ./event { Event }
 import ./node { Id }
 
@@ -18,7 +18,7 @@ pub type Network {
   rng: random.Rng,
   online: Set<Id> = Set(),
   due: Map<Int, List<PacketId>> = Map(),  // by tick
-  first_unsent: PacketId = 0,
+  first_unsent: PacketId = first_packet,
 }
 
 pub fn happens(edit rng: random.Rng, chance: Percent) -> Bool { rng.below(100) < chance }

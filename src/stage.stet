@@ -1,0 +1,196 @@
+// Plays a script's steps on a cluster, without chance or clock. It knows who is down or has left,
+// and refuses a step that couldn't happen.
+import ./cluster { Cluster, PacketId, peer_tier }
+import ./node { Id, Message, Tier }
+import ./script { Cast, Step }
+
+pub type Presence = running | down | left
+
+pub type Stage {
+  pub readonly cluster: Cluster,
+  pub readonly presence: List<Presence>,  // by id
+}
+
+pub type Summary {
+  pub readonly made: Int,
+  pub readonly on_phones: Int,
+  pub readonly at_edges: Int,
+  pub readonly counted: Int,
+  pub readonly slots: Int,
+  pub readonly tokens: Int,
+  pub readonly on_wire: Int,
+}
+
+// What a step has to tell. Each is one line of the output.
+pub type Notice =
+  | sent(PacketId, Message)
+  | dropped(PacketId, Message)  // Its receiver was down, or had left.
+  | node(Id)
+  | summary(Summary)
+
+pub type Refusal =
+  | no_node(Int)
+  | wrong_tier(Id, expected: Tier)
+  | root_with_server(Id)
+  | no_server(Id)
+  | not_on_wire(PacketId)
+  | is_down(Id)
+  | has_left(Id)
+  | not_crashed(Id)
+  | holds_taps(Id)
+  | has_token(Id)
+  | offer_on_wire(Id)
+  | owes_goodbye(Id)
+
+pub fn Stage.new(cast: Cast) -> Stage {
+  cluster = Cluster(cast.roots, cast.edges, cast.phones)
+  Stage { presence: List.filled(cluster.nodes.size, Presence.running), cluster }
+}
+
+pub fn Stage.play(edit self, step: Step) -> List<Notice> {
+  first = @cluster.next_packet
+  match step {
+    :tap(phone, times) => @cluster.tap(@running_phone(phone), times)
+    :timer(sender, server) => @fire_timer(sender, server)
+    :root_timer(root) => @fire_root_timer(root)
+    :deliver(packet) => return @deliver(@on_wire(packet))
+    :lose(packet) => @cluster.lose(@on_wire(packet))
+    :repeat(packet) => _ = @cluster.repeat(@on_wire(packet))
+    :flush => return @flush()
+    :crash(node) => @crash(node)
+    :restart(node) => @restart(node)
+    :goodbye(phone) => @say_goodbye(phone)
+    :leave(phone) => @leave(phone)
+    :show_node(node) => return [:node(@existing(node))]
+    :show_summary => return [:summary(@summary())]
+  }
+
+  @sent_since(first)
+}
+
+pub fn Stage.summary(self) -> Summary {
+  Summary {
+    made: @cluster.made,
+    on_phones: @cluster.on_phones(),
+    at_edges: @cluster.at_edges(),
+    counted: @cluster.counted(),
+    slots: @cluster.nodes.sum(node => node.slots.size),
+    tokens: @cluster.nodes.sum(node => node.tokens.size),
+    on_wire: @cluster.wire.size,
+  }
+}
+
+fn Stage.fire_timer(edit self, sender: Int, server: Int) {
+  id = @running(sender)
+  tier = @cluster.nodes[id].tier
+  if tier == :root { fail Refusal.root_with_server(id) }
+  peer = @in_tier(server, peer_tier(tier))
+  @cluster.send_reminders(id, :by_receiver)
+  @cluster.send_requests(id, peer)
+}
+
+fn Stage.fire_root_timer(edit self, root: Int) {
+  id = @running(root)
+  if @cluster.nodes[id].tier != :root { fail Refusal.no_server(id) }
+  @cluster.send_reminders(id, :by_receiver)
+  for peer in 0..@cluster.roots {
+    if peer != id { @cluster.send_requests(id, peer) }
+  }
+}
+
+fn Stage.deliver(edit self, packet: PacketId) -> List<Notice> {
+  message = @cluster.wire[packet]
+  if @presence[message.to] != :running {
+    @cluster.lose(packet)
+    return [:dropped(packet, message)]
+  }
+
+  first = @cluster.next_packet
+  @cluster.deliver(packet)
+  @sent_since(first)
+}
+
+fn Stage.flush(edit self) -> List<Notice> {
+  var notices = List<Notice>()
+
+  // A reply gets the highest number yet, so one pass upward meets every message in order.
+  var packet = @cluster.wire.keys().min() else return notices
+  while not @cluster.wire.is_empty() {
+    if @cluster.wire.has(packet) { notices.append(@deliver(packet)) }
+    packet += 1
+  }
+
+  notices
+}
+
+fn Stage.crash(edit self, node: Int) {
+  id = @running(node)
+  @presence[id] = :down
+}
+
+fn Stage.restart(edit self, node: Int) {
+  id = @existing(node)
+  if @presence[id] != :down { fail Refusal.not_crashed(id) }
+  @cluster.restart(id)
+  @presence[id] = :running
+}
+
+fn Stage.say_goodbye(edit self, phone: Int) {
+  id = @finished_phone(phone)
+
+  // A phone can't see the wire. This stands in for its wait until no offer can still arrive.
+  if @cluster.wire.any((_, message) => message.from == id and message.body is :offer(_)) {
+    fail Refusal.offer_on_wire(id)
+  }
+
+  @cluster.send_goodbyes(id, :by_receiver)
+}
+
+fn Stage.leave(edit self, phone: Int) {
+  id = @finished_phone(phone)
+  if not @cluster.may_leave(id) { fail Refusal.owes_goodbye(id) }
+  @presence[id] = :left
+}
+
+fn Stage.sent_since(self, first: PacketId) -> List<Notice> {
+  List.filled_by(@cluster.next_packet - first, at => {
+    Notice.sent(first + at, @cluster.wire[first + at])
+  })
+}
+
+// Each of the rest checks a number from the script, and returns it if it's fit for the step.
+
+fn Stage.on_wire(self, packet: PacketId) -> PacketId {
+  if not @cluster.wire.has(packet) { fail Refusal.not_on_wire(packet) }
+  packet
+}
+
+fn Stage.existing(self, node: Int) -> Id {
+  if not (0 <= node < @cluster.nodes.size) { fail Refusal.no_node(node) }
+  node
+}
+
+fn Stage.in_tier(self, node: Int, tier: Tier) -> Id {
+  id = @existing(node)
+  if @cluster.nodes[id].tier != tier { fail Refusal.wrong_tier(id, tier) }
+  id
+}
+
+fn Stage.running(self, node: Int) -> Id {
+  id = @existing(node)
+  match @presence[id] {
+    :running => id
+    :down => fail Refusal.is_down(id)
+    :left => fail Refusal.has_left(id)
+  }
+}
+
+fn Stage.running_phone(self, node: Int) -> Id { @running(@in_tier(node, :phone)) }
+
+fn Stage.finished_phone(self, node: Int) -> Id {
+  id = @running_phone(node)
+  phone = @cluster.nodes[id]
+  if phone.held > 0 { fail Refusal.holds_taps(id) }
+  if not phone.tokens.is_empty() { fail Refusal.has_token(id) }
+  id
+}
