@@ -19,9 +19,9 @@ pub fn describe(event: Event, nodes: [Node]) -> Text {
   }
 }
 
-fn name(id: Id, nodes: [Node]) -> Text { "{nodes[id].tier.name} {id}" }
+pub fn name(id: Id, nodes: [Node]) -> Text { "{nodes[id].tier.name} {id}" }
 
-fn describe_message(message: Message, nodes: [Node]) -> Text {
+pub fn describe_message(message: Message, nodes: [Node]) -> Text {
   "{name(message.from, nodes)} -> {name(message.to, nodes)}: {describe_body(message.body)}"
 }
 

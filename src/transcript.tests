@@ -1,0 +1,171 @@
+fn output_of(lines: [Str]) -> Text {
+  var transcript = Transcript(), output = ""
+  for line in lines { output.add(transcript.play_line(line)) }
+  output + transcript.finish()
+}
+
+// Plays the steps that this output echoes, and expects all of it back.
+fn expect_output(expected: Str) {
+  expect output_of(expected.lines().filter_map(line => line.strip_prefix("> "))) == "{expected}\n"
+}
+
+// Why these lines stop the script. Semicolons separate them.
+fn stop_in(lines: Str) -> Text {
+  output_of(lines.split(';').list()) catch stop { "{stop.line_number}: {stop.reason}" }
+}
+
+test "a crashed phone misses its messages, and then sends its tokens in order of edge" {
+  expect_output("""
+    > roots 1 edges 2 phones 1
+    > tap 3 1500
+    > timer 3 2
+    #1 phone 3 -> edge 2: offer in round 0
+    #2 phone 3 -> edge 2: what's the total?
+    > deliver 1
+    #3 edge 2 -> phone 3: slot 0 is open for round 0
+    > deliver 3
+    #4 phone 3 -> edge 2: token of 1500 for slot 0
+    > lose 4
+    > tap 3 1
+    > timer 3 1
+    #5 phone 3 -> edge 2: token of 1500 for slot 0
+    #6 phone 3 -> edge 1: offer in round 1
+    #7 phone 3 -> edge 1: what's the total?
+    > lose 5
+    > deliver 6
+    #8 edge 1 -> phone 3: slot 0 is open for round 1
+    > deliver 8
+    #9 phone 3 -> edge 1: token of 1 for slot 0
+    > lose 9
+    > crash 3
+    > flush
+    #10 edge 2 -> phone 3: the total is 0
+    #11 edge 1 -> phone 3: the total is 0
+    #10 edge 2 -> phone 3: the total is 0 (offline)
+    #11 edge 1 -> phone 3: the total is 0 (offline)
+    > show 3
+    phone 3: holds 0, shows 1501, slots 0, tokens 2
+    > show
+    made 1501, on phones 1501, at edges 0, counted 0, slots 2, tokens 2, on the wire 0
+    > restart 3
+    > timer 3 2
+    #12 phone 3 -> edge 1: token of 1 for slot 0
+    #13 phone 3 -> edge 2: token of 1500 for slot 0
+    #14 phone 3 -> edge 2: what's the total?
+    > flush
+    #15 edge 1 -> phone 3: slot 0 was taken
+    #16 edge 2 -> phone 3: slot 0 was taken
+    #17 edge 2 -> phone 3: the total is 1500
+    > goodbye 3
+    #18 phone 3 -> edge 1: goodbye in round 2
+    #19 phone 3 -> edge 2: goodbye in round 2
+    made 1501, on phones 0, at edges 1501, counted 0, slots 0, tokens 0, on the wire 2
+    """)
+}
+
+test "a root's timer sends its slots and its count, and a root's display survives a crash" {
+  expect_output("""
+    > roots 2 edges 1 phones 1
+    > tap 3 4
+    > timer 3 2
+    #1 phone 3 -> edge 2: offer in round 0
+    #2 phone 3 -> edge 2: what's the total?
+    > flush
+    #3 edge 2 -> phone 3: slot 0 is open for round 0
+    #4 edge 2 -> phone 3: the total is 0
+    #5 phone 3 -> edge 2: token of 4 for slot 0
+    #6 edge 2 -> phone 3: slot 0 was taken
+    > timer 2 0
+    #7 edge 2 -> root 0: offer in round 0
+    #8 edge 2 -> root 0: what's the total?
+    > deliver 7
+    #9 root 0 -> edge 2: slot 0 is open for round 0
+    > lose 9
+    > timer 0
+    #10 root 0 -> edge 2: slot 0 is open for round 0
+    #11 root 0 -> root 1: my count is 0
+    > flush
+    #12 root 0 -> edge 2: the total is 0
+    #13 edge 2 -> root 0: token of 4 for slot 0
+    #14 root 0 -> edge 2: slot 0 was taken
+    > timer 0
+    #15 root 0 -> root 1: my count is 4
+    > flush
+    > crash 1
+    > timer 0
+    #16 root 0 -> root 1: my count is 4
+    > flush
+    #16 root 0 -> root 1: my count is 4 (offline)
+    > restart 1
+    > show 1
+    root 1: holds 0, shows 4, slots 0, tokens 0
+    made 4, on phones 0, at edges 0, counted 4, slots 0, tokens 0, on the wire 0
+    """)
+}
+
+test "a goodbye clears the slot of a repeated offer, and a phone that has left gets nothing" {
+  expect_output("""
+    > roots 1 edges 1 phones 1
+    > tap 2 1
+    > timer 2 1
+    #1 phone 2 -> edge 1: offer in round 0
+    #2 phone 2 -> edge 1: what's the total?
+    > lose 2
+    > repeat 1
+    #3 phone 2 -> edge 1: offer in round 0
+    > deliver 1
+    #4 edge 1 -> phone 2: slot 0 is open for round 0
+    > deliver 4
+    #5 phone 2 -> edge 1: token of 1 for slot 0
+    > deliver 5
+    #6 edge 1 -> phone 2: slot 0 was taken
+    > deliver 6
+    > deliver 3
+    #7 edge 1 -> phone 2: slot 1 is open for round 0
+    > lose 7
+    > show 1
+    edge 1: holds 1, shows 1, slots 1, tokens 0
+    > goodbye 2
+    #8 phone 2 -> edge 1: goodbye in round 1
+    > repeat 8
+    #9 phone 2 -> edge 1: goodbye in round 1
+    > deliver 8
+    #10 edge 1 -> phone 2: no slot is left from before round 1
+    > deliver 10
+    > leave 2
+    > flush
+    #11 edge 1 -> phone 2: no slot is left from before round 1
+    #11 edge 1 -> phone 2: no slot is left from before round 1 (offline)
+    made 1, on phones 0, at edges 1, counted 0, slots 0, tokens 0, on the wire 0
+    """)
+}
+
+const cast = "roots 1 edges 2 phones 1"
+const offered = "roots 1 edges 2 phones 1; tap 3 1; timer 3 2; timer 3 1"
+
+test stop_in {
+  "# none;"                  => "3: the first step must be `roots R edges E phones P`"
+  "; show"                   => "2: the first step must be `roots R edges E phones P`"
+  "{cast}; {cast}"           => "2: only the first step may be `roots R edges E phones P`"
+  "# one;; {cast}; ; jump"   => "5: unknown step `jump`"
+  "{cast}; show 4"           => "2: there's no node 4"
+  "{cast}; tap 1 1"          => "2: edge 1 isn't one of the phones"
+  "{cast}; timer 0 0"        => "2: root 0 has no server, so its step is `timer 0`"
+  "{cast}; timer 1"          => "2: edge 1 isn't a root, so its timer must name a server"
+  "{cast}; lose 1"           => "2: message 1 isn't on the wire"
+  "{cast}; crash 0; crash 0" => "3: root 0 is down"
+  "{cast}; leave 3; tap 3 1" => "3: phone 3 has left"
+  "{cast}; restart 2"        => "2: edge 2 isn't crashed"
+}
+
+test "a phone is told what keeps it from going" {
+  filled = "{offered}; deliver 1; deliver 5"
+  confirmed = "{filled}; deliver 6; deliver 7"
+  expect stop_in("{offered}; leave 3") == "5: phone 3 still holds taps"
+  expect stop_in("{filled}; leave 3") == "7: phone 3 still has a token"
+  expect stop_in("{confirmed}; goodbye 3") == "9: phone 3 still has an offer on the wire"
+  expect stop_in("{confirmed}; leave 3")
+    == "9: phone 3 needs an answer to its goodbye from edge 1, edge 2"
+}
+
+expect output_of([]) fails Stop { line_number: 1, .. }
