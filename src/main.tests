@@ -1,5 +1,5 @@
 // These tests run the real main on a simulated machine.
-import server/scenarios { run_command, start_command }
+import server/scenarios { CommandResult, run_command, start_command, write_file }
 import ./printed { expect_honest_totals, figure, timeline }
 
 const small = "--viewers 100 --taps 12 --ticks 80"
@@ -180,6 +180,203 @@ test "a setting that's out of range is refused" with scenarios {
 test "a reader that goes away ends the tool with 141" with scenarios {
   with_tool(() => {
     process = start_command(small)
+    process.close_output()
+    expect process.wait_for_exit(1m) == 141
+  })
+}
+
+const smallest_script = "roots 1 edges 1 phones 1\n"
+
+test "a script plays a lost confirmation, a switch and an old token" with scenarios {
+  with_tool(() => {
+    write_file(
+      "story.txt",
+      """
+        # The confirmation is lost, the phone switches, and its old token comes again.
+        roots 1 edges 2 phones 1
+
+        tap 3 3
+        timer 3 1
+        deliver 1
+        deliver 3
+        deliver 4
+        lose 5   # the confirmation
+        show
+        tap\t3   2
+        timer 3 2
+        flush
+        timer 1 0
+        timer 2 0
+        flush
+        goodbye 3
+        flush
+        leave 3
+        show 0
+        show 3
+
+        """,
+    )
+
+    expect output_of(each("--script story.txt", "--script=story.txt")) == """
+      > roots 1 edges 2 phones 1
+      > tap 3 3
+      > timer 3 1
+      #1 phone 3 -> edge 1: offer in round 0
+      #2 phone 3 -> edge 1: what's the total?
+      > deliver 1
+      #3 edge 1 -> phone 3: slot 0 is open for round 0
+      > deliver 3
+      #4 phone 3 -> edge 1: token of 3 for slot 0
+      > deliver 4
+      #5 edge 1 -> phone 3: slot 0 was taken
+      > lose 5
+      > show
+      made 3, on phones 0, at edges 3, counted 0, slots 0, tokens 1, on the wire 1
+      > tap 3 2
+      > timer 3 2
+      #6 phone 3 -> edge 1: token of 3 for slot 0
+      #7 phone 3 -> edge 2: offer in round 1
+      #8 phone 3 -> edge 2: what's the total?
+      > flush
+      #9 edge 1 -> phone 3: the total is 3
+      #10 edge 1 -> phone 3: slot 0 was taken
+      #11 edge 2 -> phone 3: slot 0 is open for round 1
+      #12 edge 2 -> phone 3: the total is 0
+      #13 phone 3 -> edge 2: token of 2 for slot 0
+      #14 edge 2 -> phone 3: slot 0 was taken
+      > timer 1 0
+      #15 edge 1 -> root 0: offer in round 0
+      #16 edge 1 -> root 0: what's the total?
+      > timer 2 0
+      #17 edge 2 -> root 0: offer in round 0
+      #18 edge 2 -> root 0: what's the total?
+      > flush
+      #19 root 0 -> edge 1: slot 0 is open for round 0
+      #20 root 0 -> edge 1: the total is 0
+      #21 root 0 -> edge 2: slot 1 is open for round 0
+      #22 root 0 -> edge 2: the total is 0
+      #23 edge 1 -> root 0: token of 3 for slot 0
+      #24 edge 2 -> root 0: token of 2 for slot 1
+      #25 root 0 -> edge 1: slot 0 was taken
+      #26 root 0 -> edge 2: slot 1 was taken
+      > goodbye 3
+      #27 phone 3 -> edge 1: goodbye in round 2
+      #28 phone 3 -> edge 2: goodbye in round 2
+      > flush
+      #29 edge 1 -> phone 3: no slot is left from before round 2
+      #30 edge 2 -> phone 3: no slot is left from before round 2
+      > leave 3
+      > show 0
+      root 0: holds 5, shows 5, slots 0, tokens 0
+      > show 3
+      phone 3: holds 0, shows 5, slots 0, tokens 0
+      made 5, on phones 0, at edges 0, counted 5, slots 0, tokens 0, on the wire 0
+
+      """
+  })
+}
+
+test "a goodbye is refused while a copy of an offer is on the wire" with scenarios {
+  with_tool(() => {
+    outcome = run_command("--script -", input: """
+      roots 1 edges 1 phones 1
+      tap 2 1
+      timer 2 1
+      repeat 1
+      deliver 1
+      deliver 4
+      deliver 5
+      deliver 6
+
+      # The copy of the offer is still on its way.
+      goodbye 2
+      show
+
+      """)
+
+    expect outcome.exit_code == 2
+    expect outcome.stderr == "taps: line 11: phone 2 still has an offer on the wire\n"
+    expect outcome.stdout == """
+      > roots 1 edges 1 phones 1
+      > tap 2 1
+      > timer 2 1
+      #1 phone 2 -> edge 1: offer in round 0
+      #2 phone 2 -> edge 1: what's the total?
+      > repeat 1
+      #3 phone 2 -> edge 1: offer in round 0
+      > deliver 1
+      #4 edge 1 -> phone 2: slot 0 is open for round 0
+      > deliver 4
+      #5 phone 2 -> edge 1: token of 1 for slot 0
+      > deliver 5
+      #6 edge 1 -> phone 2: slot 0 was taken
+      > deliver 6
+
+      """
+  })
+}
+
+test "a message that was lost can't be delivered" with scenarios {
+  with_tool(() => {
+    outcome = run_command("--script -", input: "{smallest_script}timer 2 1\nlose 1\ndeliver 1\n")
+    expect outcome.exit_code == 2
+    expect outcome.stderr == "taps: line 4: message 1 isn't on the wire\n"
+    expect outcome.stdout == """
+      > roots 1 edges 1 phones 1
+      > timer 2 1
+      #1 phone 2 -> edge 1: what's the total?
+      > lose 1
+
+      """
+  })
+}
+
+test "an empty script is refused" with scenarios {
+  with_tool(() => {
+    stderr = "taps: line 1: the first step must be `roots R edges E phones P`\n"
+    expect run_command("--script -") == CommandResult { exit_code: 2, stderr }
+  })
+}
+
+test "a script may have a byte-order mark, CR LF, any comment and no last newline" with scenarios {
+  with_tool(() => {
+    not_utf8: List<u8> = [0xff]
+    input = concat(["\u{feff}roots 1 edges 1 phones 1\r\n# ", not_utf8, "\r\ntap 02 7"])
+    expect run_command("--script -", input) == CommandResult {
+      stdout: """
+        > roots 1 edges 1 phones 1
+        > tap 02 7
+        made 7, on phones 7, at edges 0, counted 0, slots 0, tokens 0, on the wire 0
+
+        """,
+    }
+  })
+}
+
+test "a script can't be combined with another option, even at its default" with scenarios {
+  with_tool(() => {
+    for other in ["--seed 1", "--loss=10", "--viewers 3", "--trace", "--help", "-h", "--script -"] {
+      for arguments in ["--script - {other}", "{other} --script=-"] {
+        outcome = run_command(arguments, input: smallest_script)
+        expect outcome.exit_code == 2 and outcome.stdout == ""
+        expect outcome.stderr.contains("--script can't be combined")
+      }
+    }
+  })
+}
+
+test "a script that can't be read is refused" with scenarios {
+  with_tool(() => {
+    outcome = run_command("--script missing.txt")
+    expect outcome.exit_code == 2 and outcome.stdout == ""
+    expect outcome.stderr.contains("missing.txt")
+  })
+}
+
+test "a reader that goes away ends a script with 141" with scenarios {
+  with_tool(() => {
+    write_file("story.txt", smallest_script)
+    process = start_command("--script story.txt")
     process.close_output()
     expect process.wait_for_exit(1m) == 141
   })

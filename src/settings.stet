@@ -17,6 +17,8 @@ pub data Settings {
   vanish: Percent = 0,    // chance that a phone goes offline for good right after its last tap
   seed: u64 = 1,          // the same seed gives the same run
   trace: Bool = false,    // print every event before the report
+  // play a script instead, with no other option
+  script: cli.FileOrDash? = none,
 }
 
 pub Settings is cli.Cli {
@@ -27,5 +29,6 @@ pub Settings is cli.Cli {
   repeat as "--repeat PERCENT",
   restart as "--restart PERCENT",
   switch as "--switch PERCENT",
-  vanish as "--vanish PERCENT"
+  vanish as "--vanish PERCENT",
+  script as "--script FILE"
 }
