@@ -163,6 +163,15 @@ pub fn Cluster.send_requests(edit self, id: Id, peer: Id) {
 pub type Order = as_kept | by_receiver
 
 fn in_order(take messages: List<Message>, order: Order) -> List<Message> {
+  claim result.size == messages.size
+  claim every message in messages { result.has(message) }
+  claim every message in result { messages.has(message) }
+  claim if order == :by_receiver {
+    every at in 1..result.size { result[at - 1].to <= result[at].to }
+  } else {
+    result == messages
+  }
+
   match order {
     :as_kept => messages
     :by_receiver => messages.sorted_by(message => message.to)
@@ -174,7 +183,22 @@ pub fn Cluster.send_reminders(edit self, id: Id, order: Order = :as_kept) {
   claim has_sent(in_order(old @nodes[id].reminders(), order), old @next_packet, @wire)
   claim @next_packet == old @next_packet + old @nodes[id].reminders().size
 
-  for message in in_order(@nodes[id].reminders(), order) { @send(message) }
+  reminders = in_order(@nodes[id].reminders(), order)
+  prove promises.keeps_true_records(@nodes[id], @nodes) and @nodes[id].id == id
+  prove every message in @nodes[id].reminders() { is_true_reminder(message, self) }
+  prove every message in reminders { is_true_reminder(message, self) }
+  for at, message in reminders {
+    invariant @next_packet == old @next_packet + at
+    invariant has_sent(reminders[..at], old @next_packet, @wire)
+
+    @send(message)
+  }
+}
+
+spec fn is_true_reminder(message: Message, cluster: Cluster) -> Bool {
+  is_true_message(message, cluster.nodes)
+    and message.to < cluster.servers
+    and message.body is :token(_) | :slot(_)
 }
 
 pub fn Cluster.send_goodbyes(edit self, id: Id, order: Order = :as_kept) {

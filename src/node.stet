@@ -263,6 +263,15 @@ pub fn Node.reminders(self) -> List<Message> {
     every to, slot in @slots { result.has(Message { from: @id, to, body: :slot(slot) }) }
   }
 
+  // It sends nothing but its own records.
+  claim every message in result {
+    message.from == @id and match message.body {
+      :token(token) => @tokens.get(message.to) == token
+      :slot(slot) => @tier != :edge and @slots.get(message.to) == slot
+      else => false
+    }
+  }
+
   tokens = @tokens.map((to, token) => Message { from: @id, to, body: :token(token) })
 
   // An edge can't tell whether a phone is still there, so it leaves the retries to the phone.

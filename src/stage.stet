@@ -3,6 +3,7 @@
 import ./cluster { Cluster, PacketId, peer_tier }
 import ./node { Id, Message, Tier }
 import ./script { Cast, Step }
+import ./tally { reached }
 
 pub type Presence = running | down | left
 
@@ -10,6 +11,31 @@ pub type Stage {
   pub readonly cluster: Cluster,
   pub readonly presence: List<Presence>,  // by id
 }
+  claim @presence.size == @cluster.nodes.size
+  // The cluster's claims about clearing slots rely on this, and its others hold for any caller.
+  claim not @cluster.had_early_goodbye
+  // A phone that has left has taken no taps with it, and no server has a slot for it.
+  claim every id, phone in @cluster.nodes {
+    if @presence.get(id) == :left { phone.tier == :phone and phone.may_leave() }
+  }
+  claim every id, presence in @presence {
+    if presence == :left {
+      every server in @cluster.nodes { not server.slots.has(id) }
+    }
+  }
+  // A displayed total never falls.
+  claim every method {
+    @cluster.nodes.size == old @cluster.nodes.size
+      and every id, node in old @cluster.nodes { @cluster.nodes[id].shown >= node.shown }
+  }
+  // A phone leaves for good, and a node that's down or has left stays as it is until a restart.
+  claim every method {
+    every id, presence in old @presence {
+      if presence == :left or (presence == :down and @presence[id] != :running) {
+        @presence[id] == presence and identical(@cluster.nodes[id], old @cluster.nodes[id])
+      }
+    }
+  }
 
 pub type Summary {
   pub readonly made: Int,
@@ -20,6 +46,9 @@ pub type Summary {
   pub readonly tokens: Int,
   pub readonly on_wire: Int,
 }
+  // Every tap is in exactly one of the three places.
+  claim @made == @on_phones + @at_edges + @counted
+  claim @on_phones >= 0 and @at_edges >= 0 and @counted >= 0
 
 // What a step has to tell. Each is one line of the output.
 pub type Notice =
@@ -48,6 +77,13 @@ pub fn Stage.new(cast: Cast) -> Stage {
 }
 
 pub fn Stage.play(edit self, step: Step) -> List<Notice> {
+  claim if fails { identical(self, old self) }
+
+  // The taps made are those that the script names.
+  claim if succeeds {
+    @cluster.made == old @cluster.made + if step is :tap(_, times) { times } else { 0 }
+  }
+
   first = @cluster.next_packet
   match step {
     :tap(phone, times) => @cluster.tap(@running_phone(phone), times)
@@ -69,6 +105,9 @@ pub fn Stage.play(edit self, step: Step) -> List<Notice> {
 }
 
 pub fn Stage.summary(self) -> Summary {
+  claim result.made == @cluster.made and result.counted == reached(:root, @cluster.nodes)
+  claim result.at_edges + result.counted == reached(:edge, @cluster.nodes)
+
   Summary {
     made: @cluster.made,
     on_phones: @cluster.on_phones(),
@@ -111,6 +150,8 @@ fn Stage.deliver(edit self, packet: PacketId) -> List<Notice> {
 }
 
 fn Stage.flush(edit self) -> List<Notice> {
+  claim @cluster.wire.is_empty() and @cluster.made == old @cluster.made
+
   var notices = List<Notice>()
 
   // A reply gets the highest number yet, so one pass upward meets every message in order.
