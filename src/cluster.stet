@@ -363,6 +363,8 @@ pub fn Cluster.on_phones(self) -> Int {
 
   proof tally.reached_is_ordered(@nodes)
   proof tally.reached_when_edges_handed_over(@nodes)
+
+  // A tier has the taps that have reached it, less those that have reached the one above.
   proof tally.each_tier_has_the_rest(@nodes)
   @in_care_of(:phone)
 }
@@ -372,6 +374,7 @@ pub fn Cluster.at_edges(self) -> Int {
   // They're exactly the taps that have reached an edge, and no root.
   claim result == reached(:edge, @nodes) - reached(:root, @nodes)
 
+  // A tier has the taps that have reached it, less those that have reached the one above.
   proof tally.each_tier_has_the_rest(@nodes)
   @in_care_of(:edge)
 }
@@ -380,13 +383,7 @@ fn Cluster.in_care_of(self, tier: Tier) -> Int {
   claim result == tally.at_tier(tier, @nodes)
 
   var taps = 0
-  for id, sender in @nodes {
-    invariant taps == @nodes[..id].sum(node => if node.tier == tier {
-      tally.in_care_of(node, @nodes)
-    } else {
-      0
-    })
-
+  for sender in @nodes {
     if sender.tier == tier { taps += sender.held + @in_untaken_tokens(sender) }
   }
 
