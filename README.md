@@ -20,7 +20,8 @@ It first waits until none of its offers can still arrive. **Clearing slots relie
 repeat taking more than ten times `--delay`.** Counts, displays and the forgetting of tokens don't.
 
 The command plays a stream on a simulated network that loses, repeats and reorders messages, while
-nodes crash and switch servers. It prints a timeline, the totals and the leftover bookkeeping.
+nodes crash and switch servers. It prints a timeline, the totals and the leftover bookkeeping. It
+can also play a failure that you choose, from a script.
 
 ## Running it
 
@@ -30,12 +31,96 @@ nodes crash and switch servers. It prints a timeline, the totals and the leftove
     tmp/main --vanish 10          # phones that vanish strand taps, and leave slots behind
     tmp/main --linger 0           # phones that leave promptly strand nothing, and leave no slots
     tmp/main --viewers 2 --taps 3 --edges 2 --roots 1 --ticks 10 --trace    # every message
+    tmp/main --script story.txt
     tmp/main --help
 
 The same options and `--seed` give the same run. It exits with 2 for a bad option, 141 if its
 reader goes away, and 3 if its output can't be written for another reason. A million viewers take
 about a minute and 500 MB. Each root talks to every other, so time and memory grow at least with the
 square of `--roots`.
+
+## Playing a script
+
+`--script FILE` has the same nodes play the steps that you write down, without chance or clock. `-`
+is standard input. Any other option beside it exits with 2, as does a file that can't be read.
+
+Each line is one step, in words separated by spaces or tabs. Blank lines, and anything from `#`
+onward, are skipped. Nodes are numbered from 0: the roots, then the edges, then the phones.
+
+| Step | What happens |
+|-|-|
+| `roots R edges E phones P` | The first step, and no other. Each is from 1 to 1000, and all begin running. |
+| `tap P N` | Phone P taps N times, from 1 to 1000000. |
+| `timer A B` | Phone or edge A sends its tokens, and then any offer and "what's the total?" to its server B. Naming another server is a switch. |
+| `timer R` | Root R sends its open slots, then its count to each other root. |
+| `deliver M` | Message M arrives, and any reply goes on the wire. If its receiver is down or has left, it's dropped. |
+| `lose M` | Message M is lost. |
+| `repeat M` | A copy of M goes on the wire. |
+| `flush` | Delivers the lowest-numbered message until the wire is empty. |
+| `crash A` | A goes down. What it sent stays on the wire. A phone that never restarts has vanished. |
+| `restart A` | A comes back with what it had saved. |
+| `goodbye P` | P says goodbye to each edge that it owes one. |
+| `leave P` | P leaves for good. |
+| `show A` | Prints any node, even one that's down or gone. "Holds" leaves out tokens. |
+| `show` | Prints the summary. A token's taps are its sender's until its server takes them. |
+
+Each step is echoed, followed by the messages that it puts on the wire, numbered from 1. Several
+tokens, slots, counts or goodbyes go in rising order of receiver. A dropped message is printed again
+with ` (offline)`, and the summary ends the output. So this script:
+
+    # The confirmation is lost, the phone switches, and its old token comes again.
+    roots 1 edges 2 phones 1
+    tap 3 3
+    timer 3 1
+    deliver 1
+    deliver 3
+    deliver 4
+    lose 5     # the confirmation
+    timer 3 2  # the switch
+    flush
+    show 1
+
+shows that edge 1 takes the three taps only once:
+
+    > roots 1 edges 2 phones 1
+    > tap 3 3
+    > timer 3 1
+    #1 phone 3 -> edge 1: offer in round 0
+    #2 phone 3 -> edge 1: what's the total?
+    > deliver 1
+    #3 edge 1 -> phone 3: slot 0 is open for round 0
+    > deliver 3
+    #4 phone 3 -> edge 1: token of 3 for slot 0
+    > deliver 4
+    #5 edge 1 -> phone 3: slot 0 was taken
+    > lose 5
+    > timer 3 2
+    #6 phone 3 -> edge 1: token of 3 for slot 0
+    #7 phone 3 -> edge 2: what's the total?
+    > flush
+    #8 edge 1 -> phone 3: the total is 3
+    #9 edge 1 -> phone 3: slot 0 was taken
+    #10 edge 2 -> phone 3: the total is 0
+    > show 1
+    edge 1: holds 3, shows 3, slots 0, tokens 0
+    made 3, on phones 0, at edges 3, counted 0, slots 0, tokens 0, on the wire 0
+
+A step is refused if:
+
+- it's unknown or malformed, or the first step is missing
+- it names a node that doesn't exist or is of the wrong tier, or a message that isn't on the wire
+- it's a `tap`, `timer`, `crash`, `goodbye` or `leave` by a node that's down or has left, or a
+  `restart` of one that isn't crashed
+- it's a `goodbye` while the phone holds taps or a token, or has an offer on the wire. That stands in
+  for the phone's wait.
+- it's a `leave` while the phone holds taps or a token, or an edge that it made an offer to has yet
+  to answer its goodbye
+
+The script then stops with exit 2, and standard error says why, as in `taps: line 7: phone 3 is
+down`. Earlier output stays, and no summary follows. Exit codes 3 and 141 cover scripts too.
+
+A thousand nodes in each tier, with a million messages on the wire, take about a second and 90 MB.
+Each `goodbye` looks through the whole wire, which at that size takes 5 ms.
 
 ## What's proved
 
@@ -62,9 +147,9 @@ This holds too, as long as no phone says goodbye while an offer of its own is on
 
 These say what has to happen, and hold in any order at all:
 
-- When a node's timer fires, it sends every token again, and a root every open slot. A phone or an
-  edge also offers what it holds, unless that server has yet to confirm a token. A phone that has
-  handed over, and is saying goodbye, says it to each edge that has yet to answer.
+- When a node's timer fires in a seeded run, it sends every token again, and a root every open slot.
+  A phone or an edge also offers what it holds, unless that server has yet to confirm a token. A
+  phone that has handed over, and is saying goodbye, says it to each edge that has yet to answer.
 - An offer gets a slot. The sender fills a slot of its own round with all that it holds, and
   declines any other, unless it still has that slot's token to send again. So its first answer to
   any slot lets the server close it. Every token and goodbye is confirmed, and each of these replies
@@ -78,21 +163,31 @@ These say what has to happen, and hold in any order at all:
 - A restarted node has forgotten the other roots' counts, and has kept everything else that's in
   node.stet.
 
-And of the figures that the command works out:
+Of the figures that a seeded run works out:
 
 - The stranded taps are exactly those that were made and reached no edge.
 - A run only ends when the taps made are those counted plus those stranded, every server displays
   the count, no slot or token is left between an edge and a root, and the wire is empty.
 - No row of the timeline has a count or a display above its taps made.
 
+A script drives the same nodes and wire, so it can't break the rules about them. And whatever its
+steps:
+
+- In every summary, the taps made equal those on phones, at edges and counted, together. Each of the
+  three is exactly the taps that have reached that tier and gone no further.
+- No phone says goodbye too early. One that has left has no taps or tokens, never comes back, and has
+  no slot at any edge, then or later.
+- A node that has left never changes, and nor does one that's down until it restarts.
+- A refused step changes no node and no message, and a `flush` that ends leaves the wire empty.
+
 ### Where the proofs stop
 
 - They assume that a node saves each change before it sends or displays anything that follows from
   it, that ids aren't reused, and that messages aren't forged or altered. No disk is simulated.
 - They don't cover a step that panics, as one would if a count outgrew 64 bits. Overflows, indexes
-  and the ids that the simulation passes to the cluster are checked at run time.
+  and the ids that are passed to the cluster are checked at run time.
 - They say what a timer or a delivery does, but not that the simulation ever makes one happen.
-- They cover the report's figures, but not the text that they're printed in.
+- They cover the figures above, but not the text that they're printed in.
 
 ## What's only tested
 
@@ -112,6 +207,9 @@ And of the figures that the command works out:
   their timers and their choice of server.
 - The network's delays and fault rates, the timers, how viewers come and go, the trace and the exit
   codes.
+- How a script is read, which steps are refused, that each of the others does what its row says, the
+  order of its messages, that `flush` ends, and all that's printed. Random scripts are compared with
+  a plain model, line by line.
 
 ## Where things are
 
@@ -123,6 +221,7 @@ And of the figures that the command works out:
 | clearing.stet | The same for the claim that a phone leaves no slot |
 | progress.stet | The proof that a handover can always finish. The command doesn't run it. |
 | network.stet, simulation.stet, event.stet | Time and chance: faults, viewers and timers |
+| script.stet, stage.stet, transcript.stet | Scripts: reading their steps, playing them and wording what happens |
 | settings.stet, report.stet, narration.stet, main.stet | The command |
 
 NOTES.md has the rules that must always hold, and the choices that SPEC.md leaves to the program.
