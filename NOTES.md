@@ -1,7 +1,18 @@
 # Notes
 
 ## Open questions
-None.
+**Should `expire` ever be allowed to lose taps?** An edge confirms a token whose slot is gone
+without counting it, since it can't tell it from a repeat. So expiring a slot that's still needed
+would break rules 2, 5 and 10. The rules outrank the ticket, so `expire E P` is also refused in two
+cases that the ticket doesn't list, even if P is down, since it may restart:
+
+- P has a token for that slot.
+- A message that tells P of that slot is on the wire, and P is still in the slot's round, so it
+  would fill it.
+
+So the slot of a phone that vanished with an untaken token can never expire. Nor could a real edge
+make this check, as it can't see the phone or the wire. To expire any slot, either those taps may be
+lost, or the edge has to keep some record of what expired.
 
 ## Rules that must always hold
 1. No tap is counted twice, however late a message arrives.
@@ -19,13 +30,15 @@ None.
 10. In every summary of a script, the taps made equal those on phones, at edges and counted,
     together.
 11. No script can break any of these rules.
+12. Expiring a slot leaves every other slot as it was, at that edge and elsewhere.
+13. A slot that has expired stays gone when its edge crashes and restarts.
 
 ## Other rules
 - Nodes are numbered from 0: the roots, then the edges, then the phones in order of arrival.
 - A token can only go to the server that opened its slot, even after a switch. Later taps go to the
   new server meanwhile.
 - A phone's display rises at once with its own taps. Displays may lag, and needn't agree mid-stream.
-- A vanished phone's slots stay, since its token may only be late.
+- A vanished phone's slots stay, since its token may only be late. Only a script can expire one.
 - A crashed node keeps its counts, slots, tokens and display, and a phone the edges that it owes a
   goodbye. A root loses what it heard from other roots.
 
@@ -39,6 +52,7 @@ None.
 - A phone may be tapped after its goodbye. It then ignores answers to that goodbye that have yet to
   reach it, and owes those edges another before it can leave.
 - A phone that owes no goodbye may leave without one, and its `goodbye` sends nothing.
+- A slot may expire while an offer of its phone is on the wire. That offer then opens a new one.
 - The summary's slots and tokens are those of all nodes, even ones that are down. A token is listed
   until its sender forgets it, though its taps may have been taken.
 
