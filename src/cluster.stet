@@ -1,7 +1,9 @@
 // All the nodes, and the messages on the wire between them. There's no time or chance here. A
 // caller decides what happens next, in any order that it likes.
 import ./clearing { has_no_offer_from, strands_no_slot, will_clear_every_slot }
-import ./node { Body, Count, Id, Message, Node, Slot, Tier, is_restart_of, only_notes }
+import ./node {
+  Body, Count, Id, Message, Node, Slot, Tier, is_expiry_of, is_restart_of, only_notes,
+}
 import ./promises { are_consistent, is_open, is_true_message }
 import ./tally { knows_no_more_than_roots_hold, reached }
 
@@ -28,9 +30,11 @@ pub type Cluster {
   // Every tap is in exactly one place: held by a node, or in a token that hasn't been taken.
   claim reached(:phone, @nodes) == @made
   claim every method except [tap] { @made == old @made }
-  // Only a tap, a restart or a message changes a node, so none can act on what it hasn't been told.
-  // Sending requests only makes it note where they went.
-  claim every method except [tap, restart, deliver, send_requests] { identical(@nodes, old @nodes) }
+  // Only a tap, a restart, a slot's expiry or a message changes a node, so none can act on what it
+  // hasn't been told. Sending requests only makes it note where they went.
+  claim every method except [tap, restart, expire, deliver, send_requests] {
+    identical(@nodes, old @nodes)
+  }
   // A phone is sent nothing but answers. `deliver` sends one at most, `repeat` is the network's
   // doing, and the private `send` is covered wherever it's called.
   claim every method except [deliver, repeat, send] {
@@ -132,6 +136,37 @@ pub fn Cluster.restart(edit self, id: Id) {
   claim changes_only(id, old @nodes, @nodes)
 
   @nodes[id].restart()
+}
+
+// Whether the phone has a token for the slot that this edge has open for it.
+pub fn Cluster.is_slot_filled(self, edge: Id, phone: Id) -> Bool {
+  require edge < @nodes.size and phone < @nodes.size
+
+  @nodes[phone].tokens.get(edge) is some(token) and @nodes[edge].slots.get(phone) == token.slot
+}
+
+// Whether a message on the wire would have the phone fill a slot of this edge. An edge only tells
+// of a slot in answer to an offer, so without one the phone can't fill a slot that's gone.
+pub fn Cluster.may_slot_be_filled(self, edge: Id, phone: Id) -> Bool {
+  require edge < @nodes.size and phone < @nodes.size
+
+  slot = @nodes[edge].slots.get(phone) else return false
+  news = Message { from: edge, to: phone, body: :slot(slot) }
+  slot.round == @nodes[phone].round and @wire.any((_, message) => message == news)
+}
+
+// Has an edge forget a slot that no taps depend on.
+pub fn Cluster.expire(edit self, edge: Id, phone: Id) {
+  require edge < @nodes.size and phone < @nodes.size
+  proved require not @is_slot_filled(edge, phone) and not @may_slot_be_filled(edge, phone)
+  claim is_expiry_of(phone, old @nodes[edge], @nodes[edge])
+  claim changes_only(edge, old @nodes, @nodes)
+  claim identical(self, Cluster { ..old self, nodes: @nodes })
+
+  // No tap is lost, or moves to another tier.
+  claim every tier: Tier { reached(tier, @nodes) == reached(tier, old @nodes) }
+
+  @nodes[edge].expire(phone)
 }
 
 pub fn Cluster.send_requests(edit self, id: Id, peer: Id) {

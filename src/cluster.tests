@@ -54,6 +54,11 @@ fn Trial.say_goodbye(edit self, id: Id) {
   if @is_hasty or not is_early { @cluster.send_goodbyes(id) }
 }
 
+fn Trial.expire(edit self, edge: Id, phone: Id) {
+  if @cluster.is_slot_filled(edge, phone) or @cluster.may_slot_be_filled(edge, phone) { return }
+  @cluster.expire(edge, phone)
+}
+
 fn Trial.deliver(edit self, packet: PacketId) {
   message = @cluster.wire[packet]
   before = copy @cluster.nodes[message.to]
@@ -64,7 +69,7 @@ fn Trial.deliver(edit self, packet: PacketId) {
 fn Trial.take_random_step(edit self, edit rng: random.Rng) {
   before = copy @cluster.nodes
   id = rng.below(node_count)
-  match (rng.below(21), rng.choice(@cluster.wire.keys())) {
+  match (rng.below(22), rng.choice(@cluster.wire.keys())) {
     (0..=1, _) => {
       phone = 4 + rng.below(2)
       @cluster.tap(phone)
@@ -76,6 +81,7 @@ fn Trial.take_random_step(edit self, edit rng: random.Rng) {
     (7, some(packet)) => @cluster.lose(packet)
     (8..=9, some(packet)) => _ = @cluster.repeat(packet)
     (10, _) => @say_goodbye(4 + rng.below(2))
+    (11, _) => @expire(2 + rng.below(2), 4 + rng.below(2))
     (_, some(packet)) => @deliver(packet)
     (_, none) => {}
   }

@@ -84,6 +84,24 @@ pub spec fn is_restart_of(before: Node, after: Node) -> Bool {
     and every count in after.root_counts { count == 0 }
 }
 
+// Forgets a sender's slot. A token for it would then pass for a repeat, and be confirmed without
+// being counted. The node can't tell whether one will come, so its caller has to know.
+pub fn Node.expire(edit self, sender: Id) {
+  claim is_expiry_of(sender, old self, self)
+
+  _ = @slots.swap_remove(sender)
+}
+
+// The node has no slot for this sender, and is otherwise as it was.
+pub spec fn is_expiry_of(sender: Id, before: Node, after: Node) -> Bool {
+  identical(after, Node { ..before, slots: after.slots })
+    and not after.slots.has(sender)
+    and after.slots.size == before.slots.size - if before.slots.has(sender) { 1 } else { 0 }
+    and every other: Id {
+      other == sender or after.slots.get(other) == before.slots.get(other)
+    }
+}
+
 // Whether it has handed over all of its taps, and knows that they were taken.
 pub fn Node.has_handed_over(self) -> Bool { @held == 0 and @tokens.is_empty() }
 

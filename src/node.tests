@@ -86,6 +86,25 @@ test "when two edges open a slot for the same taps, only one gets them" {
   expect other.held == 3 and edge.held == 0 and edge.slots.is_empty()
 }
 
+test "an expired slot stays gone after a restart, and its number isn't used again" {
+  var edge = Node.edge(edge_id)
+  for sender in [3, 4, 5] { _ = edge.receive(sender, :offer(0)) }
+  edge.expire(3)
+  edge.restart()
+  expect edge.slots
+    == Map.of_pairs([(4, Slot { number: 1, round: 0 }), (5, Slot { number: 2, round: 0 })])
+  expect edge.receive(3, :offer(0)) == :slot(Slot { number: 3, round: 0 })
+}
+
+// This is why a slot can't expire while it's needed.
+test "a token for an expired slot would be confirmed, and its taps lost" {
+  var phone = phone_with(3), edge = Node.edge(edge_id)
+  _ = edge.receive(phone_id, :offer(0))
+  edge.expire(phone_id)
+  converse(edit edge, edit phone, :slot(first_slot))
+  expect phone.has_handed_over() and edge.held == 0
+}
+
 test "a root reminds an edge of its open slot" {
   var root = Node.root(0, 1)
   _ = root.receive(edge_id, :offer(0))
