@@ -22,6 +22,7 @@ pub type Step =
   | restart(node: Int)
   | goodbye(phone: Int)
   | leave(phone: Int)
+  | expire(edge: Int, phone: Int)
   | show_node(node: Int)
   | show_summary
 
@@ -71,6 +72,7 @@ pub fn parse_step(words: [Str]) -> Step {
     ["restart", node] => :restart(number(node))
     ["goodbye", phone] => :goodbye(number(phone))
     ["leave", phone] => :leave(number(phone))
+    ["expire", edge, phone] => :expire(number(edge), number(phone))
     ["show", node] => :show_node(number(node))
     ["show"] => :show_summary
     else => fail mistake_in(words[0])
@@ -87,6 +89,7 @@ fn mistake_in(verb: Str) -> Mistake {
     "flush" => :malformed("`flush` alone")
     "crash" | "restart" => :malformed("`{verb} A`")
     "goodbye" | "leave" => :malformed("`{verb} P`")
+    "expire" => :malformed("`expire E P`")
     "show" => :malformed("`show A` or `show`")
     else => :unknown_step(verb)
   }

@@ -45,6 +45,7 @@ test step_in {
   "restart 2"      => :restart(2)
   "goodbye 3"      => :goodbye(3)
   "leave 3"        => :leave(3)
+  "expire 1 3"     => :expire(1, 3)
   "show 1"         => :show_node(1)
   "show"           => :show_summary
 }
@@ -61,6 +62,9 @@ test complaint_about {
   "flush 1"                   => "expected `flush` alone"
   "crash"                     => "expected `crash A`"
   "leave 3 4"                 => "expected `leave P`"
+  "expire 1"                  => "expected `expire E P`"
+  "expire 1 3 0"              => "expected `expire E P`"
+  "expire 1 -3"               => "`-3` can't be the number of a node or a message"
   "show 1 2"                  => "expected `show A` or `show`"
   "show +1"                   => "`+1` can't be the number of a node or a message"
   "lose 99999999999999999999" => "`99999999999999999999` can't be the number of a node or a message"

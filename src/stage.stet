@@ -70,6 +70,9 @@ pub type Refusal =
   | has_token(Id)
   | offer_on_wire(Id)
   | owes_goodbye(Id)
+  | no_slot(edge: Id, phone: Id)
+  | slot_filled(edge: Id, phone: Id)
+  | slot_on_wire(edge: Id, phone: Id)
 
 pub fn Stage.new(cast: Cast) -> Stage {
   cluster = Cluster(cast.roots, cast.edges, cast.phones)
@@ -97,6 +100,7 @@ pub fn Stage.play(edit self, step: Step) -> List<Notice> {
     :restart(node) => @restart(node)
     :goodbye(phone) => @say_goodbye(phone)
     :leave(phone) => @leave(phone)
+    :expire(edge, phone) => @expire(edge, phone)
     :show_node(node) => return [:node(@existing(node))]
     :show_summary => return [:summary(@summary())]
   }
@@ -191,6 +195,18 @@ fn Stage.leave(edit self, phone: Int) {
   id = @finished_phone(phone)
   if not @cluster.may_leave(id) { fail Refusal.owes_goodbye(id) }
   @presence[id] = :left
+}
+
+fn Stage.expire(edit self, server: Int, sender: Int) {
+  edge = @running(@in_tier(server, :edge))
+  phone = @in_tier(sender, :phone)
+  if not @cluster.nodes[edge].slots.has(phone) { fail Refusal.no_slot(edge, phone) }
+
+  // Either would lose the phone's taps. That goes for one that's down too, since it may restart.
+  if @cluster.is_slot_filled(edge, phone) { fail Refusal.slot_filled(edge, phone) }
+  if @cluster.may_slot_be_filled(edge, phone) { fail Refusal.slot_on_wire(edge, phone) }
+
+  @cluster.expire(edge, phone)
 }
 
 fn Stage.sent_since(self, first: PacketId) -> List<Notice> {

@@ -17,6 +17,7 @@ fn refusal(steps: Str) -> Refusal? {
   none
 }
 
+const has_slot = "tap 4 3; timer 4 2; lose 2; deliver 1"  // Message 3 tells the phone of it.
 const has_token = "tap 4 3; timer 4 2; lose 2; deliver 1; deliver 3"
 const handed_over = "tap 4 3; timer 4 2; flush"
 const cleared = "tap 4 3; timer 4 2; flush; goodbye 4; flush"
@@ -45,7 +46,8 @@ test refusal {
 }
 
 test "a step can't name a node that doesn't exist" {
-  expect refusal(each("tap 6 1", "timer 6 2", "timer 4 6")) == :no_node(6)
+  expect refusal(each("tap 6 1", "timer 6 2", "timer 4 6", "expire 6 4", "expire 2 6"))
+    == :no_node(6)
   for verb in ["timer", "crash", "restart", "goodbye", "leave", "show"] {
     expect refusal("{verb} 6") == :no_node(6)
   }
@@ -86,4 +88,48 @@ test "an answer to an old goodbye doesn't let a phone leave a newer slot behind"
   expect after(steps).summary().slots == 1
   expect refusal("{steps}; leave 4") == :owes_goodbye(4)
   expect after("{steps}; goodbye 4; flush; leave 4").summary().slots == 0
+}
+
+test "only a running edge can expire a slot, and only one that it has for a phone" {
+  unheard = "{has_slot}; lose 3"
+  expect refusal("{unheard}; {each("show", "crash 4")}; expire 2 4") is none
+  expect refusal("{unheard}; expire 0 4") == :wrong_tier(0, :edge)
+  expect refusal("{unheard}; expire 4 2") == :wrong_tier(4, :edge)
+  expect refusal("{unheard}; expire 2 3") == :wrong_tier(3, :phone)
+  expect refusal("{unheard}; crash 2; expire 2 4") == :is_down(2)
+  expect refusal("{unheard}; expire 3 4") == :no_slot(3, 4)
+  expect refusal("{unheard}; expire 2 5") == :no_slot(2, 5)
+  expect refusal("{cleared}; leave 4; expire 2 4") == :no_slot(2, 4)
+}
+
+test "a slot can't expire once it's filled, even if the token is lost or the phone is down" {
+  meanwhile = each("show", "lose 4", "lose 4; crash 4", "tap 4 1; timer 4 3; lose 5")
+  expect refusal("{has_token}; {meanwhile}; expire 2 4") == :slot_filled(2, 4)
+}
+
+test "a slot can't expire while any message on the wire could have the phone fill it" {
+  meanwhile = each("show", "crash 4", "repeat 3; lose 3", "lose 3; timer 4 2; deliver 4")
+  expect refusal("{has_slot}; {meanwhile}; expire 2 4") == :slot_on_wire(2, 4)
+}
+
+test "a slot that the phone would decline can expire, though it's on the wire" {
+  // The phone has filled a slot at another edge.
+  switched = "{has_slot}; timer 4 3; deliver 4; deliver 6"
+
+  // Its token was taken and isn't confirmed yet, and a repeated offer has opened another slot.
+  repeated = "tap 4 3; timer 4 2; repeat 1; deliver 1; deliver 4; deliver 5; deliver 3"
+
+  summary = after("{each(switched, repeated)}; expire 2 4; flush").summary()
+  expect summary.at_edges == 3 and summary.slots == 0 and summary.tokens == 0
+}
+
+test "an offer that was on the wire when its slot expired gets a new one" {
+  summary = after("{has_slot}; lose 3; timer 4 2; expire 2 4; flush").summary()
+  expect summary.at_edges == 3 and summary.slots == 0 and summary.tokens == 0
+}
+
+test "a phone still owes its goodbye to an edge whose slot has expired" {
+  steps = "{has_slot}; lose 3; expire 2 4; timer 4 3; flush; goodbye 4; lose 10; flush"
+  expect refusal("{steps}; leave 4") == :owes_goodbye(4)
+  expect refusal("{steps}; goodbye 4; flush; leave 4") is none
 }

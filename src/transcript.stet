@@ -87,5 +87,11 @@ fn explain(refusal: Refusal, nodes: [Node]) -> Text {
       edges = nodes[id].edges_used.keys().sorted().map(edge => name(edge, nodes))
       "{name(id, nodes)} needs an answer to its goodbye from {edges.join(", ")}"
     }
+    :no_slot(edge, phone) => "{name(edge, nodes)} has no slot open for {name(phone, nodes)}"
+    :slot_filled(edge, phone) =>
+      "{name(phone, nodes)} has a token for its slot at {name(edge, nodes)}, so taps would be lost"
+    :slot_on_wire(edge, phone) =>
+      "{name(phone, nodes)} may yet hear of its slot at {name(edge, nodes)} and fill it, "
+        + "so taps would be lost"
   }
 }

@@ -169,3 +169,11 @@ test "a phone is told what keeps it from going" {
 }
 
 expect output_of([]) fails Stop { line_number: 1, .. }
+
+test "a script is told why a slot can't expire" {
+  expect stop_in("{offered}; expire 2 3") == "5: edge 2 has no slot open for phone 3"
+  expect stop_in("{offered}; deliver 1; expire 2 3")
+    == "6: phone 3 may yet hear of its slot at edge 2 and fill it, so taps would be lost"
+  expect stop_in("{offered}; deliver 1; deliver 5; expire 2 3")
+    == "7: phone 3 has a token for its slot at edge 2, so taps would be lost"
+}
