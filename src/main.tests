@@ -331,6 +331,79 @@ test "a message that was lost can't be delivered" with scenarios {
   })
 }
 
+// Plays the steps that this output echoes and then one more, which has to stop the script.
+fn expect_refusal(output: Str, step: Str, complaint: Str) {
+  steps = output.lines().filter_map(line => line.strip_prefix("> ")).join("\n")
+  expect run_command("--script -", input: "{steps}\n{step}\nshow\n")
+    == CommandResult { exit_code: 2, stdout: "{output}\n", stderr: "taps: {complaint}\n" }
+}
+
+test "a slot can't expire twice" with scenarios {
+  with_tool(() => {
+    output = """
+      > roots 1 edges 1 phones 1
+      > tap 2 1
+      > timer 2 1
+      #1 phone 2 -> edge 1: offer in round 0
+      #2 phone 2 -> edge 1: what's the total?
+      > lose 2
+      > deliver 1
+      #3 edge 1 -> phone 2: slot 0 is open for round 0
+      > lose 3
+      > expire 1 2
+      """
+
+    expect_refusal(output, "expire 1 2", "line 8: edge 1 has no slot open for phone 2")
+  })
+}
+
+test "an edge that's down can't expire a slot" with scenarios {
+  with_tool(() => {
+    output = """
+      > roots 1 edges 1 phones 1
+      > tap 2 1
+      > timer 2 1
+      #1 phone 2 -> edge 1: offer in round 0
+      #2 phone 2 -> edge 1: what's the total?
+      > lose 2
+      > deliver 1
+      #3 edge 1 -> phone 2: slot 0 is open for round 0
+      > lose 3
+      > crash 1
+      """
+
+    expect_refusal(output, "expire 1 2", "line 8: edge 1 is down")
+  })
+}
+
+test "a root can't expire a slot" with scenarios {
+  with_tool(() => {
+    output = """
+      > roots 1 edges 1 phones 1
+      > tap 2 1
+      > timer 2 1
+      #1 phone 2 -> edge 1: offer in round 0
+      #2 phone 2 -> edge 1: what's the total?
+      > flush
+      #3 edge 1 -> phone 2: slot 0 is open for round 0
+      #4 edge 1 -> phone 2: the total is 0
+      #5 phone 2 -> edge 1: token of 1 for slot 0
+      #6 edge 1 -> phone 2: slot 0 was taken
+      > timer 1 0
+      #7 edge 1 -> root 0: offer in round 0
+      #8 edge 1 -> root 0: what's the total?
+      > crash 1
+      > flush
+      #9 root 0 -> edge 1: slot 0 is open for round 0
+      #10 root 0 -> edge 1: the total is 0
+      #9 root 0 -> edge 1: slot 0 is open for round 0 (offline)
+      #10 root 0 -> edge 1: the total is 0 (offline)
+      """
+
+    expect_refusal(output, "expire 0 1", "line 8: root 0 isn't one of the edges")
+  })
+}
+
 test "an empty script is refused" with scenarios {
   with_tool(() => {
     stderr = "taps: line 1: the first step must be `roots R edges E phones P`\n"

@@ -140,6 +140,144 @@ test "a goodbye clears the slot of a repeated offer, and a phone that has left g
     """)
 }
 
+test "a vanished phone's slot expires, and stays gone when its edge restarts" {
+  expect_output("""
+    > roots 1 edges 1 phones 1
+    > tap 2 3
+    > timer 2 1
+    #1 phone 2 -> edge 1: offer in round 0
+    #2 phone 2 -> edge 1: what's the total?
+    > crash 2
+    > flush
+    #3 edge 1 -> phone 2: slot 0 is open for round 0
+    #4 edge 1 -> phone 2: the total is 0
+    #3 edge 1 -> phone 2: slot 0 is open for round 0 (offline)
+    #4 edge 1 -> phone 2: the total is 0 (offline)
+    > show 1
+    edge 1: holds 0, shows 0, slots 1, tokens 0
+    > expire 1 2
+    > crash 1
+    > restart 1
+    > show 1
+    edge 1: holds 0, shows 0, slots 0, tokens 0
+    made 3, on phones 3, at edges 0, counted 0, slots 0, tokens 0, on the wire 0
+    """)
+}
+
+test "a phone whose slot has expired gets the next one, and its taps are counted" {
+  expect_output("""
+    > roots 1 edges 1 phones 1
+    > tap 2 4
+    > timer 2 1
+    #1 phone 2 -> edge 1: offer in round 0
+    #2 phone 2 -> edge 1: what's the total?
+    > lose 2
+    > deliver 1
+    #3 edge 1 -> phone 2: slot 0 is open for round 0
+    > lose 3
+    > expire 1 2
+    > show
+    made 4, on phones 4, at edges 0, counted 0, slots 0, tokens 0, on the wire 0
+    > timer 2 1
+    #4 phone 2 -> edge 1: offer in round 0
+    #5 phone 2 -> edge 1: what's the total?
+    > flush
+    #6 edge 1 -> phone 2: slot 1 is open for round 0
+    #7 edge 1 -> phone 2: the total is 0
+    #8 phone 2 -> edge 1: token of 4 for slot 1
+    #9 edge 1 -> phone 2: slot 1 was taken
+    > timer 1 0
+    #10 edge 1 -> root 0: offer in round 0
+    #11 edge 1 -> root 0: what's the total?
+    > flush
+    #12 root 0 -> edge 1: slot 0 is open for round 0
+    #13 root 0 -> edge 1: the total is 0
+    #14 edge 1 -> root 0: token of 4 for slot 0
+    #15 root 0 -> edge 1: slot 0 was taken
+    made 4, on phones 0, at edges 0, counted 4, slots 0, tokens 0, on the wire 0
+    """)
+}
+
+test "expiring a slot leaves the phone's other slot, and the edge's" {
+  expect_output("""
+    > roots 1 edges 2 phones 2
+    > tap 3 1
+    > tap 4 2
+    > timer 3 1
+    #1 phone 3 -> edge 1: offer in round 0
+    #2 phone 3 -> edge 1: what's the total?
+    > timer 3 2
+    #3 phone 3 -> edge 2: offer in round 0
+    #4 phone 3 -> edge 2: what's the total?
+    > timer 4 1
+    #5 phone 4 -> edge 1: offer in round 0
+    #6 phone 4 -> edge 1: what's the total?
+    > crash 3
+    > crash 4
+    > flush
+    #7 edge 1 -> phone 3: slot 0 is open for round 0
+    #8 edge 1 -> phone 3: the total is 0
+    #9 edge 2 -> phone 3: slot 0 is open for round 0
+    #10 edge 2 -> phone 3: the total is 0
+    #11 edge 1 -> phone 4: slot 1 is open for round 0
+    #12 edge 1 -> phone 4: the total is 0
+    #7 edge 1 -> phone 3: slot 0 is open for round 0 (offline)
+    #8 edge 1 -> phone 3: the total is 0 (offline)
+    #9 edge 2 -> phone 3: slot 0 is open for round 0 (offline)
+    #10 edge 2 -> phone 3: the total is 0 (offline)
+    #11 edge 1 -> phone 4: slot 1 is open for round 0 (offline)
+    #12 edge 1 -> phone 4: the total is 0 (offline)
+    > expire 1 3
+    > show 1
+    edge 1: holds 0, shows 0, slots 1, tokens 0
+    > show 2
+    edge 2: holds 0, shows 0, slots 1, tokens 0
+    > restart 4
+    > timer 4 1
+    #13 phone 4 -> edge 1: offer in round 0
+    #14 phone 4 -> edge 1: what's the total?
+    > flush
+    #15 edge 1 -> phone 4: slot 1 is open for round 0
+    #16 edge 1 -> phone 4: the total is 0
+    #17 phone 4 -> edge 1: token of 2 for slot 1
+    #18 edge 1 -> phone 4: slot 1 was taken
+    made 3, on phones 1, at edges 2, counted 0, slots 1, tokens 0, on the wire 0
+    """)
+}
+
+test "a phone says goodbye to an edge whose slot has expired" {
+  expect_output("""
+    > roots 1 edges 2 phones 1
+    > tap 3 2
+    > timer 3 1
+    #1 phone 3 -> edge 1: offer in round 0
+    #2 phone 3 -> edge 1: what's the total?
+    > lose 2
+    > deliver 1
+    #3 edge 1 -> phone 3: slot 0 is open for round 0
+    > lose 3
+    > timer 3 2
+    #4 phone 3 -> edge 2: offer in round 0
+    #5 phone 3 -> edge 2: what's the total?
+    > flush
+    #6 edge 2 -> phone 3: slot 0 is open for round 0
+    #7 edge 2 -> phone 3: the total is 0
+    #8 phone 3 -> edge 2: token of 2 for slot 0
+    #9 edge 2 -> phone 3: slot 0 was taken
+    > expire 1 3
+    > show
+    made 2, on phones 0, at edges 2, counted 0, slots 0, tokens 0, on the wire 0
+    > goodbye 3
+    #10 phone 3 -> edge 1: goodbye in round 1
+    #11 phone 3 -> edge 2: goodbye in round 1
+    > flush
+    #12 edge 1 -> phone 3: no slot is left from before round 1
+    #13 edge 2 -> phone 3: no slot is left from before round 1
+    > leave 3
+    made 2, on phones 0, at edges 2, counted 0, slots 0, tokens 0, on the wire 0
+    """)
+}
+
 const cast = "roots 1 edges 2 phones 1"
 const offered = "roots 1 edges 2 phones 1; tap 3 1; timer 3 2; timer 3 1"
 
