@@ -62,6 +62,23 @@ fn Model.deliver(edit self, at: Int) {
   if reply is some(body) { @send(Message { from: message.to, to: message.from, body }) }
 }
 
+// Finds out by trying it on copies: the slot expires, the phone hears of every slot that's on the
+// wire from this edge, and then it sends its token.
+fn Model.would_expiry_lose_taps(self, edge: Int, phone: Int) -> Bool {
+  var sender = copy @nodes[phone], kept = copy @nodes[edge], expired = copy @nodes[edge]
+  expired.expire(phone)
+  for (_, sent) in @wire {
+    if sent.from == edge and sent.to == phone and sent.body is :slot(_) {
+      _ = sender.receive(edge, sent.body)
+    }
+  }
+
+  token = sender.tokens.get(edge) else return false
+  _ = kept.receive(phone, :token(token))
+  _ = expired.receive(phone, :token(token))
+  expired.held < kept.held
+}
+
 // Returns false if the step is refused.
 fn Model.play(edit self, verb: Str, numbers: [Int]) -> Bool {
   match (verb, numbers) {
@@ -113,6 +130,10 @@ fn Model.play(edit self, verb: Str, numbers: [Int]) -> Bool {
       }
     }
     ("leave", [id]) if @is_finished_phone(id) and @nodes[id].edges_used.is_empty() => @left.add(id)
+    ("expire", [edge, phone]) if @is_running(edge) and edge / 3 == 1 and phone / 3 == 2 => {
+      if not @nodes[edge].slots.has(phone) or @would_expiry_lose_taps(edge, phone) { return false }
+      @nodes[edge].expire(phone)
+    }
     ("show", [id]) if id < node_count => {
       node = @nodes[id]
       @output.add(
@@ -145,7 +166,7 @@ fn Model.random_step(self, edit rng: random.Rng) -> (Text, List<Int>) {
     rng.below(@sent + 2)
   }
 
-  match rng.below(50) {
+  match rng.below(54) {
     0..=1 => ("tap", [phone, rng.between(1, 9)])
     2..=7 => ("timer", [phone, edge])
     8..=10 => ("timer", [edge, root])
@@ -159,6 +180,7 @@ fn Model.random_step(self, edit rng: random.Rng) -> (Text, List<Int>) {
     28 if @sent > 150 => ("leave", [phone])  // Any sooner, and most would go before they tapped.
     29..=30 => ("show", [anyone])
     31..=33 => ("show", [])
+    34..=37 => ("expire", [if is_wild { rng.below(node_count + 1) } else { edge }, phone])
     else => ("deliver", [packet])
   }
 }
