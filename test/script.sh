@@ -32,6 +32,25 @@ expect_exit 0 --script largest > out
 expect_same "$(tail -n 2 out)" 'root 999: holds 1000000, shows 1000000000, slots 0, tokens 0
 made 1000000000, on phones 0, at edges 0, counted 1000000000, slots 0, tokens 0, on the wire 0'
 
+# Every phone vanishes with a slot at every edge, and all million of those expire.
+awk 'BEGIN {
+  print "roots 1000 edges 1000 phones 1000"
+  for (phone = 2000; phone < 3000; phone++) {
+    print "tap", phone, 1000000
+    for (edge = 1000; edge < 2000; edge++) print "timer", phone, edge
+    print "crash", phone
+    print "flush"
+  }
+  print "show"
+  for (phone = 2000; phone < 3000; phone++)
+    for (edge = 1000; edge < 2000; edge++) print "expire", edge, phone
+}' > vanishing
+{ expect_exit 0 --script vanishing && touch played; } | grep '^made' > out
+[ -e played ]
+taps='made 1000000000, on phones 1000000000, at edges 0, counted 0'
+expect_same "$(cat out)" "$taps, slots 1000000, tokens 0, on the wire 0
+$taps, slots 0, tokens 0, on the wire 0"
+
 # A reader that goes away ends it with 141.
 { expect_exit 141 --script largest && touch ended; } | head -n 1 > out
 [ -e ended ]
