@@ -76,7 +76,7 @@ spec fn forgets_only_what_was_taken(before: [Node], after: [Node]) -> Bool {
   }
 }
 
-spec fn changes_only(id: Id, before: [Node], after: [Node]) -> Bool {
+pub spec fn changes_only(id: Id, before: [Node], after: [Node]) -> Bool {
   before.size == after.size
     and every other, node in before { other == id or identical(after[other], node) }
 }

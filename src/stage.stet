@@ -1,7 +1,7 @@
 // Plays a script's steps on a cluster, without chance or clock. It knows who is down or has left,
 // and refuses a step that couldn't happen.
-import ./cluster { Cluster, PacketId, peer_tier }
-import ./node { Id, Message, Tier }
+import ./cluster { Cluster, PacketId, changes_only, peer_tier }
+import ./node { Id, Message, Tier, is_expiry_of }
 import ./script { Cast, Step }
 import ./tally { reached }
 
@@ -85,6 +85,22 @@ pub fn Stage.play(edit self, step: Step) -> List<Notice> {
   // The taps made are those that the script names.
   claim if succeeds {
     @cluster.made == old @cluster.made + if step is :tap(_, times) { times } else { 0 }
+  }
+
+  // An expiry removes that one slot. It changes nothing else, and has nothing to tell.
+  claim if succeeds and step is :expire(edge, phone) {
+    is_expiry_of(phone, old @cluster.nodes[edge], @cluster.nodes[edge])
+      and changes_only(edge, old @cluster.nodes, @cluster.nodes)
+      and identical(@cluster.wire, old @cluster.wire)
+      and identical(@presence, old @presence)
+      and result.is_empty()
+  }
+
+  // Only a message can open a slot, so no crash or restart brings back one that has expired.
+  claim if step is not :deliver(_) | :flush {
+    every id, node in @cluster.nodes {
+      every sender, slot in node.slots { (old @cluster.nodes)[id].slots.get(sender) == slot }
+    }
   }
 
   first = @cluster.next_packet
