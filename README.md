@@ -61,6 +61,7 @@ onward, are skipped. Nodes are numbered from 0: the roots, then the edges, then 
 | `restart A` | A comes back with what it had saved. |
 | `goodbye P` | P says goodbye to each edge that it owes one. |
 | `leave P` | P leaves for good. |
+| `expire E P` | Edge E's slot for phone P times out, and E forgets it. No message is sent, and P may be down. P still owes E its goodbye, and another offer gets a new slot. |
 | `show A` | Prints any node, even one that's down or gone. "Holds" leaves out tokens. |
 | `show` | Prints the summary. A token's taps are its sender's until its server takes them. |
 
@@ -115,17 +116,22 @@ A step is refused if:
   for the phone's wait.
 - it's a `leave` while the phone holds taps or a token, or an edge that it made an offer to has yet
   to answer its goodbye
+- it's an `expire` while the edge is down, or has no slot open for the phone
+- it's an `expire` that could lose taps: the phone has a token for that slot, or a message on the
+  wire would have it fill the slot. The edge would take that token for a repeat, and confirm it
+  without counting it. This goes for a phone that's down too, since it may restart. A real edge
+  couldn't make this check, so a timeout alone isn't safe.
 
 The script then stops with exit 2, and standard error says why, as in `taps: line 7: phone 3 is
 down`. Earlier output stays, and no summary follows. Exit codes 3 and 141 cover scripts too.
 
 A thousand nodes in each tier, with a million messages on the wire, take about a second and 90 MB.
-Each `goodbye` looks through the whole wire, which at that size takes 5 ms.
+Each `goodbye` looks through the whole wire, which at that size takes 5 ms, and so may an `expire`.
 
 ## What's proved
 
-These hold for any number of nodes, and any order of taps, losses, repeats, delays, restarts and
-server switches:
+These hold for any number of nodes, and any order of taps, losses, repeats, delays, restarts, server
+switches and the expiries that a script allows:
 
 - Every tap is in exactly one place: held by a node, or in a token that hasn't been taken. So the
   roots never count more taps than were made, and they count exactly those once every phone and
@@ -134,11 +140,12 @@ server switches:
 - A token is forgotten only when its own server confirms its own slot, and by then that server has
   added its count.
 - All that a server keeps about a sender is one slot. It removes that when it takes the token, the
-  slot is declined or a goodbye of a later round comes, and only an offer makes a new one.
+  slot is declined or expires, or a goodbye of a later round comes, and only an offer makes a new
+  one.
 - A phone is sent nothing but answers, one at most for each of its messages that's delivered.
-- A node only changes by its own tap, its own restart or a message that reaches it, except that a
-  phone notes where its offers go. Neither a tap nor a total touches its slots, its tokens or its
-  round.
+- A node only changes by its own tap, its own restart, the expiry of its own slot or a message that
+  reaches it, except that a phone notes where its offers go. Neither a tap nor a total touches its
+  slots, its tokens or its round.
 
 This holds too, as long as no phone says goodbye while an offer of its own is on the wire:
 
@@ -178,6 +185,10 @@ steps:
 - No phone says goodbye too early. One that has left has no taps or tokens, never comes back, and has
   no slot at any edge, then or later.
 - A node that has left never changes, and nor does one that's down until it restarts.
+- An `expire` removes that one slot and loses no tap. Every other slot, all else that the nodes keep
+  and the wire stay as they were.
+- Only delivering a message can open a slot, so one that has expired stays gone when its edge
+  crashes and restarts.
 - A refused step changes no node and no message, and a `flush` that ends leaves the wire empty.
 
 ### Where the proofs stop
@@ -210,6 +221,8 @@ steps:
 - How a script is read, which steps are refused, that each of the others does what its row says, the
   order of its messages, that `flush` ends, and all that's printed. Random scripts are compared with
   a plain model, line by line.
+- That an `expire` is only refused for the sake of taps when they really could be lost. The model
+  tries each one on copies of the nodes.
 
 ## Where things are
 
