@@ -130,6 +130,9 @@ Each `goodbye` looks through the whole wire, which at that size takes 5 ms, and 
 
 ## What's proved
 
+A sender starts a new *round* each time it fills a token. It *declines* a slot by telling the server
+that it will never fill it.
+
 These hold for any number of nodes, and any order of taps, losses, repeats, delays, restarts, server
 switches and the expiries that a script allows:
 
@@ -147,12 +150,12 @@ switches and the expiries that a script allows:
   reaches it, except that a phone notes where its offers go. Neither a tap nor a total touches its
   slots, its tokens or its round.
 
-This holds too, as long as no phone says goodbye while an offer of its own is on the wire:
+This holds as long as no phone says goodbye *too early*, while an offer of its own is on the wire:
 
 - No edge has a slot for a phone that has left without vanishing, then or later, so long as that
   phone isn't tapped again.
 
-These say what has to happen, and hold in any order at all:
+These say what nodes must do, whatever has happened before:
 
 - When a node's timer fires in a seeded run, it sends every token again, and a root every open slot.
   A phone or an edge also offers what it holds, unless that server has yet to confirm a token. A
@@ -161,14 +164,15 @@ These say what has to happen, and hold in any order at all:
   declines any other, unless it still has that slot's token to send again. So its first answer to
   any slot lets the server close it. Every token and goodbye is confirmed, and each of these replies
   goes on the wire.
-- No fault can wedge a handover. Whatever state an edge and a root are in, three exchanges that get
-  through undisturbed leave the root with all of the edge's taps, and no slot or token between them.
-- A phone needs only its own retries. Whatever state it and an edge are in, four such exchanges
-  leave the edge with all of its taps, and no token between them. If it has no token for another
-  edge, they leave no slot either, unless a phone has said goodbye too early, as above.
+- A handover can always finish once its messages get through. From any state, three undisturbed
+  exchanges give a root an edge's taps, and four give an edge a phone's, by the phone's retries
+  alone. Taps that are already in a token for another server don't move: they wait for that server,
+  even if it never comes back.
+- Those exchanges leave no token between the two, and no slot at the root. They leave no slot at the
+  edge either, unless the phone still has a token for another edge, or a goodbye was too early.
 - A display rises with the phone's own taps, and catches up with each total that its node hears.
-- A restarted node has forgotten the other roots' counts, and has kept everything else that's in
-  node.stet.
+- A restarted node keeps its taps, slots, tokens and display, and the goodbyes that it owes. A root
+  forgets only what it heard of the other roots' counts.
 
 Of the figures that a seeded run works out:
 
@@ -185,8 +189,8 @@ steps:
 - No phone says goodbye too early. One that has left has no taps or tokens, never comes back, and has
   no slot at any edge, then or later.
 - A node that has left never changes, and nor does one that's down until it restarts.
-- An `expire` removes that one slot and loses no tap. Every other slot, all else that the nodes keep
-  and the wire stay as they were.
+- An `expire` that isn't refused removes that one slot and loses no tap. Every other slot, all else
+  that the nodes keep and the wire stay as they were.
 - Only delivering a message can open a slot, so one that has expired stays gone when its edge
   crashes and restarts.
 - A refused step changes no node and no message, and a `flush` that ends leaves the wire empty.
@@ -195,6 +199,8 @@ steps:
 
 - They assume that a node saves each change before it sends or displays anything that follows from
   it, that ids aren't reused, and that messages aren't forged or altered. No disk is simulated.
+- They don't show that a real timeout is safe. `expire` loses no tap only because each one is first
+  checked against the phone and the wire, which a real edge can't see.
 - They don't cover a step that panics, as one would if a count outgrew 64 bits. Overflows, indexes
   and the ids that are passed to the cluster are checked at run time.
 - They say what a timer or a delivery does, but not that the simulation ever makes one happen.
