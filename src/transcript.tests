@@ -278,6 +278,162 @@ test "a phone says goodbye to an edge whose slot has expired" {
     """)
 }
 
+test "a restarted root's total goes on rising while another root is down" {
+  expect_output("""
+    > roots 3 edges 1 phones 1
+    > tap 4 100
+    > timer 4 3
+    #1 phone 4 -> edge 3: offer in round 0
+    #2 phone 4 -> edge 3: what's the total?
+    > flush
+    #3 edge 3 -> phone 4: slot 0 is open for round 0
+    #4 edge 3 -> phone 4: the total is 0
+    #5 phone 4 -> edge 3: token of 100 for slot 0
+    #6 edge 3 -> phone 4: slot 0 was taken
+    > timer 3 0
+    #7 edge 3 -> root 0: offer in round 0
+    #8 edge 3 -> root 0: what's the total?
+    > flush
+    #9 root 0 -> edge 3: slot 0 is open for round 0
+    #10 root 0 -> edge 3: the total is 0
+    #11 edge 3 -> root 0: token of 100 for slot 0
+    #12 root 0 -> edge 3: slot 0 was taken
+    > timer 0
+    #13 root 0 -> root 1: my count is 100
+    #14 root 0 -> root 2: my count is 100
+    > flush
+    > crash 0
+    > crash 1
+    > restart 1
+    > tap 4 50
+    > timer 4 3
+    #15 phone 4 -> edge 3: offer in round 1
+    #16 phone 4 -> edge 3: what's the total?
+    > flush
+    #17 edge 3 -> phone 4: slot 1 is open for round 1
+    #18 edge 3 -> phone 4: the total is 100
+    #19 phone 4 -> edge 3: token of 50 for slot 1
+    #20 edge 3 -> phone 4: slot 1 was taken
+    > timer 3 2
+    #21 edge 3 -> root 2: offer in round 1
+    #22 edge 3 -> root 2: what's the total?
+    > flush
+    #23 root 2 -> edge 3: slot 0 is open for round 1
+    #24 root 2 -> edge 3: the total is 100
+    #25 edge 3 -> root 2: token of 50 for slot 0
+    #26 root 2 -> edge 3: slot 0 was taken
+    > timer 2
+    #27 root 2 -> root 0: my count is 50
+    #28 root 2 -> root 1: my count is 50
+    > timer 1
+    #29 root 1 -> root 0: my count is 0
+    #30 root 1 -> root 2: my count is 0
+    > flush
+    #27 root 2 -> root 0: my count is 50 (offline)
+    #29 root 1 -> root 0: my count is 0 (offline)
+    > show 1
+    root 1: holds 0, shows 150, slots 0, tokens 0
+    > show 2
+    root 2: holds 50, shows 150, slots 0, tokens 0
+    > restart 0
+    > timer 0
+    #31 root 0 -> root 1: my count is 100
+    #32 root 0 -> root 2: my count is 100
+    > timer 2
+    #33 root 2 -> root 0: my count is 50
+    #34 root 2 -> root 1: my count is 50
+    > flush
+    > show 0
+    root 0: holds 100, shows 150, slots 0, tokens 0
+    > show 1
+    root 1: holds 0, shows 150, slots 0, tokens 0
+    made 150, on phones 0, at edges 0, counted 150, slots 0, tokens 0, on the wire 0
+    """)
+}
+
+test "a root's old count doesn't replace a higher one that was heard before a restart" {
+  expect_output("""
+    > roots 3 edges 1 phones 1
+    > tap 4 4
+    > timer 4 3
+    #1 phone 4 -> edge 3: offer in round 0
+    #2 phone 4 -> edge 3: what's the total?
+    > flush
+    #3 edge 3 -> phone 4: slot 0 is open for round 0
+    #4 edge 3 -> phone 4: the total is 0
+    #5 phone 4 -> edge 3: token of 4 for slot 0
+    #6 edge 3 -> phone 4: slot 0 was taken
+    > timer 3 0
+    #7 edge 3 -> root 0: offer in round 0
+    #8 edge 3 -> root 0: what's the total?
+    > flush
+    #9 root 0 -> edge 3: slot 0 is open for round 0
+    #10 root 0 -> edge 3: the total is 0
+    #11 edge 3 -> root 0: token of 4 for slot 0
+    #12 root 0 -> edge 3: slot 0 was taken
+    > tap 4 6
+    > timer 4 3
+    #13 phone 4 -> edge 3: offer in round 1
+    #14 phone 4 -> edge 3: what's the total?
+    > flush
+    #15 edge 3 -> phone 4: slot 1 is open for round 1
+    #16 edge 3 -> phone 4: the total is 4
+    #17 phone 4 -> edge 3: token of 6 for slot 1
+    #18 edge 3 -> phone 4: slot 1 was taken
+    > timer 0
+    #19 root 0 -> root 1: my count is 4
+    #20 root 0 -> root 2: my count is 4
+    > lose 20
+    > timer 3 0
+    #21 edge 3 -> root 0: offer in round 1
+    #22 edge 3 -> root 0: what's the total?
+    > lose 22
+    > deliver 21
+    #23 root 0 -> edge 3: slot 1 is open for round 1
+    > deliver 23
+    #24 edge 3 -> root 0: token of 6 for slot 1
+    > deliver 24
+    #25 root 0 -> edge 3: slot 1 was taken
+    > deliver 25
+    > timer 0
+    #26 root 0 -> root 1: my count is 10
+    #27 root 0 -> root 2: my count is 10
+    > deliver 26
+    > lose 27
+    > crash 1
+    > restart 1
+    > deliver 19
+    > show 1
+    root 1: holds 0, shows 10, slots 0, tokens 0
+    > tap 4 3
+    > timer 4 3
+    #28 phone 4 -> edge 3: offer in round 2
+    #29 phone 4 -> edge 3: what's the total?
+    > flush
+    #30 edge 3 -> phone 4: slot 2 is open for round 2
+    #31 edge 3 -> phone 4: the total is 10
+    #32 phone 4 -> edge 3: token of 3 for slot 2
+    #33 edge 3 -> phone 4: slot 2 was taken
+    > timer 3 2
+    #34 edge 3 -> root 2: offer in round 2
+    #35 edge 3 -> root 2: what's the total?
+    > flush
+    #36 root 2 -> edge 3: slot 0 is open for round 2
+    #37 root 2 -> edge 3: the total is 0
+    #38 edge 3 -> root 2: token of 3 for slot 0
+    #39 root 2 -> edge 3: slot 0 was taken
+    > timer 2
+    #40 root 2 -> root 0: my count is 3
+    #41 root 2 -> root 1: my count is 3
+    > flush
+    > show 1
+    root 1: holds 0, shows 13, slots 0, tokens 0
+    > show 2
+    root 2: holds 3, shows 3, slots 0, tokens 0
+    made 13, on phones 0, at edges 0, counted 13, slots 0, tokens 0, on the wire 0
+    """)
+}
+
 const cast = "roots 1 edges 2 phones 1"
 const offered = "roots 1 edges 2 phones 1; tap 3 1; timer 3 2; timer 3 1"
 
