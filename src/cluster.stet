@@ -51,6 +51,12 @@ pub type Cluster {
   }
   claim every _, message in @wire { is_true_total(message, @nodes) }
   claim every root in @nodes[..@roots] { knows_no_more_than_roots_hold(root, @nodes[..@roots]) }
+  // A root shows its own count, plus the highest that has reached it from each other root. Those
+  // begin at 0, and only `deliver` changes them, as its claim says.
+  claim every root in @nodes[..@roots] { root.shown == root.held + root.root_counts.sum() }
+  claim every method except [deliver] {
+    every id, node in old @nodes { @nodes[id].root_counts == node.root_counts }
+  }
   // Unless a goodbye was early, each slot at an edge will be cleared before its phone may leave.
   claim every method except [send_goodbyes] { @had_early_goodbye == old @had_early_goodbye }
   claim @had_early_goodbye or will_clear_every_slot(@nodes)
@@ -99,6 +105,7 @@ pub fn Cluster.new(roots: Size, edges: Size, phones: Size) -> Cluster {
   claim result.roots == roots and result.servers == roots + edges
   claim result.nodes.size == roots + edges + phones and result.made == 0
   claim not result.had_early_goodbye
+  claim every node in result.nodes { node.root_counts.all(count => count == 0) }
 
   nodes = List.filled_by(roots + edges + phones, id => {
     if id < roots {
@@ -281,6 +288,12 @@ pub fn Cluster.deliver(edit self, packet: PacketId) {
   claim every other, sent in @wire {
     (other != packet and (old @wire).get(other) == sent)
       or (other == old @next_packet and sent.from == asked.to and sent.to == asked.from)
+  }
+
+  // A root keeps the highest count that has reached it from each other root.
+  claim every root, had in old @nodes[asked.to].root_counts {
+    told = if root == asked.from and asked.body is :root_count(count) { count } else { 0 }
+    @nodes[asked.to].root_counts[root] == max(had, told)
   }
 
   // A sender may be gone before it's asked again, so its first answer lets the server close a slot.

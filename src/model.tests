@@ -28,6 +28,7 @@ type Model {
   made: Int = 0,
   taken_by_edges: Int = 0,
   taken_by_roots: Int = 0,
+  highest_told: [[Int; 3]; 3] = [[0; 3]; 3],  // by the root that heard, and the root that told it
   output: Text = "",
 }
 
@@ -50,6 +51,11 @@ fn Model.deliver(edit self, at: Int) {
   if not @is_running(message.to) {
     @output.add("#{number} {describe_message(message, @nodes)} (offline)\n")
     return
+  }
+
+  if message.body is :root_count(count) {
+    edit highest = @highest_told[message.to][message.from]
+    highest = max(highest, count)
   }
 
   held = @nodes[message.to].held
@@ -202,6 +208,11 @@ test "a random script prints what the model does, and breaks no rule" (seed: u32
     for node in model.nodes {
       expect shown[node.id] <= node.shown <= model.made
       expect not model.left.any(phone => node.slots.has(phone))
+    }
+
+    for root, told in model.highest_told {
+      total = model.nodes[root].held + told.sum()
+      expect transcript.play_line("show {root}").contains(", shows {total},")
     }
   }
 }

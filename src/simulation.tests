@@ -162,6 +162,27 @@ test "a restarted root has forgotten the other roots' counts, and nothing else" 
   expect roots_that_forgot > 10 and kept_slots > 0 and kept_tokens > 0
 }
 
+test "a root always shows its own count, plus the highest that has reached it from each other" (
+  seed: u64,
+  loss: Percent,
+  repeat: Percent,
+) {
+  var simulation = Simulation(Settings { ..crashing, seed, loss, repeat })
+  var highest = [[0; 3]; 3]  // by the root that heard, and the root that told it
+  while not simulation.is_over() {
+    for event in simulation.step() {
+      if event is :delivered(Message { from, to, body: :root_count(count) }) {
+        highest[to][from] = max(highest[to][from], count)
+      }
+    }
+
+    for id, told in highest {
+      root = simulation.cluster.nodes[id]
+      expect root.shown == root.held + told.sum()
+    }
+  }
+}
+
 test "a crash loses the node's unsent messages, and it sends none while it's down" {
   var down = Set<Id>(), unsent_confirmations = 0
   watch(crashing, (before, after, events) => {
