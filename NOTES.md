@@ -32,6 +32,8 @@ lost, or the edge has to keep some record of what expired.
 11. No script can break any of these rules.
 12. Expiring a slot leaves every other slot as it was, at that edge and elsewhere.
 13. A slot that has expired stays gone when its edge crashes and restarts.
+14. A root always shows its own count plus the highest count that has reached it from each other
+    root, however often it has restarted.
 
 ## Other rules
 - Nodes are numbered from 0: the roots, then the edges, then the phones in order of arrival.
@@ -40,7 +42,7 @@ lost, or the edge has to keep some record of what expired.
 - A phone's display rises at once with its own taps. Displays may lag, and needn't agree mid-stream.
 - A vanished phone's slots stay, since its token may only be late. Only a script can expire one.
 - A crashed node keeps its counts, slots, tokens and display, and a phone the edges that it owes a
-  goodbye. A root loses what it heard from other roots.
+  goodbye.
 
 ### In a script
 - Lines may end in CR LF, a leading byte-order mark is skipped, and a comment may hold any bytes.

@@ -140,15 +140,17 @@ switches and the expiries that a script allows:
   roots never count more taps than were made, and they count exactly those once every phone and
   edge has finished handing over.
 - No node's displayed total ever falls, or exceeds the taps made so far.
+- A root shows exactly its own count plus the highest count that has reached it from each other
+  root, however often it has restarted.
 - A token is forgotten only when its own server confirms its own slot, and by then that server has
   added its count.
 - All that a server keeps about a sender is one slot. It removes that when it takes the token, the
   slot is declined or expires, or a goodbye of a later round comes, and only an offer makes a new
   one.
 - A phone is sent nothing but answers, one at most for each of its messages that's delivered.
-- A node only changes by its own tap, its own restart, the expiry of its own slot or a message that
-  reaches it, except that a phone notes where its offers go. Neither a tap nor a total touches its
-  slots, its tokens or its round.
+- A node only changes by its own tap, the expiry of its own slot or a message that reaches it,
+  except that a phone notes where its offers go. Neither a tap nor a total touches its slots, its
+  tokens or its round.
 
 This holds as long as no phone says goodbye *too early*, while an offer of its own is on the wire:
 
@@ -172,7 +174,7 @@ These say what nodes must do, whatever has happened before:
   edge either, unless the phone still has a token for another edge, or a goodbye was too early.
 - A display rises with the phone's own taps, and catches up with each total that its node hears.
 - A restarted node keeps its taps, slots, tokens and display, and the goodbyes that it owes. A root
-  forgets only what it heard of the other roots' counts.
+  also keeps what it heard of the other roots' counts.
 
 Of the figures that a seeded run works out:
 

@@ -1,9 +1,7 @@
 // All the nodes, and the messages on the wire between them. There's no time or chance here. A
 // caller decides what happens next, in any order that it likes.
 import ./clearing { has_no_offer_from, strands_no_slot, will_clear_every_slot }
-import ./node {
-  Body, Count, Id, Message, Node, Slot, Tier, is_expiry_of, is_restart_of, only_notes,
-}
+import ./node { Body, Count, Id, Message, Node, Slot, Tier, is_expiry_of, only_notes }
 import ./promises { are_consistent, is_open, is_true_message }
 import ./tally { knows_no_more_than_roots_hold, reached }
 
@@ -30,11 +28,9 @@ pub type Cluster {
   // Every tap is in exactly one place: held by a node, or in a token that hasn't been taken.
   claim reached(:phone, @nodes) == @made
   claim every method except [tap] { @made == old @made }
-  // Only a tap, a restart, a slot's expiry or a message changes a node, so none can act on what it
-  // hasn't been told. Sending requests only makes it note where they went.
-  claim every method except [tap, restart, expire, deliver, send_requests] {
-    identical(@nodes, old @nodes)
-  }
+  // Only a tap, a slot's expiry or a message changes a node, so none can act on what it hasn't been
+  // told. Sending requests only makes it note where they went.
+  claim every method except [tap, expire, deliver, send_requests] { identical(@nodes, old @nodes) }
   // A phone is sent nothing but answers. `deliver` sends one at most, `repeat` is the network's
   // doing, and the private `send` is covered wherever it's called.
   claim every method except [deliver, repeat, send] {
@@ -135,14 +131,6 @@ pub fn Cluster.tap(edit self, phone: Id, times: Count = 1) {
   @nodes[phone].tap(times)
   proof tally.reached_after_tap(before, @nodes, phone)
   @made += times
-}
-
-pub fn Cluster.restart(edit self, id: Id) {
-  require id < @nodes.size
-  claim is_restart_of(old @nodes[id], @nodes[id])
-  claim changes_only(id, old @nodes, @nodes)
-
-  @nodes[id].restart()
 }
 
 // Whether the phone has a token for the slot that this edge has open for it.

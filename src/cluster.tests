@@ -75,8 +75,7 @@ fn Trial.take_random_step(edit self, edit rng: random.Rng) {
       @cluster.tap(phone)
       @audit.tap(phone)
     }
-    (2, _) => @cluster.restart(id)
-    (3..=5, _) => @cluster.send_requests(id, peer_of(id, rng.below(2)))
+    (2..=5, _) => @cluster.send_requests(id, peer_of(id, rng.below(2)))
     (6, _) => @cluster.send_reminders(id)
     (7, some(packet)) => @cluster.lose(packet)
     (8..=9, some(packet)) => _ = @cluster.repeat(packet)

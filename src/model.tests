@@ -123,10 +123,7 @@ fn Model.play(edit self, verb: Str, numbers: [Int]) -> Bool {
     }
     ("flush", []) => while not @wire.is_empty() { @deliver(0) }
     ("crash", [id]) if @is_running(id) => @down.add(id)
-    ("restart", [id]) if @down.has(id) => {
-      @down.swap_remove(id)
-      @nodes[id].restart()
-    }
+    ("restart", [id]) if @down.has(id) => @down.swap_remove(id)
     ("goodbye", [from]) if @is_finished_phone(from) => {
       if @wire.any(((_, sent)) => sent.from == from and sent.body is :offer(_)) { return false }
       for to in 0..node_count {

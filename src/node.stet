@@ -13,7 +13,7 @@
 //     forgets the edge <-------     cleared(round)
 //
 // Any message may be lost, repeated or late. A node has to save each change before it sends the
-// messages that follow from it.
+// messages that follow from it. So a restart leaves a Node just as it was.
 
 pub type Id = Size
 pub type Count = Int where it >= 0
@@ -51,7 +51,8 @@ pub type Node {
   pub readonly next_slot: Count = 0,
   pub readonly slots: Map<Id, Slot> = Map(),  // by sender
   pub readonly shown: Count = 0,              // the total that it displays
-  // What a root has heard of each other root's count, by id. This alone doesn't have to be saved.
+  // The highest count that a root has heard from each other root, by id. It has to be saved too,
+  // since a root that's down can't tell it again.
   pub readonly root_counts: List<Count> = [],
 }
 
@@ -69,19 +70,6 @@ pub fn Node.tap(edit self, times: Count = 1) {
   claim identical(self, Node { ..old self, held: @held, shown: @shown })
 
   @gain(times)
-}
-
-// Drops what wasn't saved.
-pub fn Node.restart(edit self) {
-  claim is_restart_of(old self, self)
-
-  @root_counts = List.filled(@root_counts.size, 0)
-}
-
-// A node forgets what it heard from other roots, and keeps everything else.
-pub spec fn is_restart_of(before: Node, after: Node) -> Bool {
-  identical(after, Node { ..before, root_counts: after.root_counts })
-    and every count in after.root_counts { count == 0 }
 }
 
 // Forgets a sender's slot. A token for it would then pass for a repeat, and be confirmed without

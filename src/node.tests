@@ -86,11 +86,10 @@ test "when two edges open a slot for the same taps, only one gets them" {
   expect other.held == 3 and edge.held == 0 and edge.slots.is_empty()
 }
 
-test "an expired slot stays gone after a restart, and its number isn't used again" {
+test "an expired slot is the only one to go, and its number isn't used again" {
   var edge = Node.edge(edge_id)
   for sender in [3, 4, 5] { _ = edge.receive(sender, :offer(0)) }
   edge.expire(3)
-  edge.restart()
   expect edge.slots
     == Map.of_pairs([(4, Slot { number: 1, round: 0 }), (5, Slot { number: 2, round: 0 })])
   expect edge.receive(3, :offer(0)) == :slot(Slot { number: 3, round: 0 })
@@ -123,7 +122,6 @@ test "a phone may leave once each edge that it made an offer to has answered its
   var phone = phone_with(3), edge = Node.edge(edge_id), other = Node.edge(other_edge_id)
   phone.prepare_requests(edge_id)
   _ = edge.receive(phone_id, :offer(0))
-  phone.restart()
   phone.prepare_requests(other_edge_id)
   expect phone.goodbyes().is_empty()
 
@@ -189,14 +187,4 @@ test "a root shows its own count and the highest that it has heard from each oth
 
   expect root.shown == 123
   expect root.requests(1) == [Message { from: 0, to: 1, body: :root_count(3) }]
-}
-
-test "a root's display survives a restart, and catches up after it" {
-  var root = Node.root(0, 3)
-  _ = root.receive(1, :root_count(20))
-  root.restart()
-  _ = root.receive(2, :root_count(5))
-  expect root.shown == 20
-  _ = root.receive(1, :root_count(20))
-  expect root.shown == 25
 }

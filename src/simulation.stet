@@ -5,7 +5,7 @@ import random
 import ./cluster { Cluster, has_sent, is_accounted_for }
 import ./event { Event }
 import ./network { Conditions, Network, Percent, happens }
-import ./node { Id, is_restart_of }
+import ./node { Id }
 import ./settings { Settings }
 
 const tap_chance: Percent = 50  // for each viewer and tick
@@ -176,15 +176,12 @@ fn Simulation.reminder_interval(self) -> Int { 2 * Int(@settings.delay) + 1 }
 
 // Restarts a node whose downtime is over. Returns false if it's still down.
 fn Simulation.wake(edit self, id: Id, edit events: List<Event>) -> Bool {
-  // A node comes back up when its time has come, and never without a restart.
+  // A node comes back up when its time has come, with all that it had saved.
   claim result == not ((old @hosts[id].down_until) is some(until) and @now < until)
-  claim if result and (old @hosts[id].down_until) is not none {
-    is_restart_of(old @cluster.nodes[id], @cluster.nodes[id])
-  }
+  claim identical(@cluster, old @cluster)
 
   until = @hosts[id].down_until else return true
   if @now < until { return false }
-  @cluster.restart(id)
   @hosts[id] = @boot(id)
   events.push(:restarted(id))
   true

@@ -139,15 +139,15 @@ fn sent_between(before: Simulation, after: Simulation) -> List<Message> {
   })
 }
 
-test "a restarted root has forgotten the other roots' counts, and nothing else" {
-  var roots_that_forgot = 0, kept_slots = 0, kept_tokens = 0
+test "a restarted node has forgotten nothing, not even the other roots' counts" {
+  var roots_that_had_heard = 0, kept_slots = 0, kept_tokens = 0
   watch(crashing, (before, after, events) => {
     for event in events {
       :restarted(id) = event else continue
       was = before.cluster.nodes[id]
       now = after.cluster.nodes[id]
-      expect now.root_counts.all(count => count == 0)
-      if was.root_counts.sum() > 0 { roots_that_forgot += 1 }
+      expect now.root_counts == was.root_counts and now.edges_used.has_all(was.edges_used)
+      if was.root_counts.sum() > 0 { roots_that_had_heard += 1 }
 
       // A phone may be tapped in the tick in which it restarts.
       taps = events.count(other => other == :tapped(id))
@@ -159,7 +159,7 @@ test "a restarted root has forgotten the other roots' counts, and nothing else" 
     }
   })
 
-  expect roots_that_forgot > 10 and kept_slots > 0 and kept_tokens > 0
+  expect roots_that_had_heard > 10 and kept_slots > 0 and kept_tokens > 0
 }
 
 test "a root always shows its own count, plus the highest that has reached it from each other" (

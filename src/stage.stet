@@ -87,6 +87,9 @@ pub fn Stage.play(edit self, step: Step) -> List<Notice> {
     @cluster.made == old @cluster.made + if step is :tap(_, times) { times } else { 0 }
   }
 
+  // A node has saved all that it knows, so it loses nothing by going down and coming back.
+  claim if step is :crash(_) | :restart(_) { identical(@cluster, old @cluster) }
+
   // An expiry removes that one slot. It changes nothing else, and has nothing to tell.
   claim if succeeds and step is :expire(edge, phone) {
     is_expiry_of(phone, old @cluster.nodes[edge], @cluster.nodes[edge])
@@ -192,7 +195,6 @@ fn Stage.crash(edit self, node: Int) {
 fn Stage.restart(edit self, node: Int) {
   id = @existing(node)
   if @presence[id] != :down { fail Refusal.not_crashed(id) }
-  @cluster.restart(id)
   @presence[id] = :running
 }
 
