@@ -26,3 +26,30 @@ awk 'BEGIN {
     for (edge = 1; edge <= 300; edge++) print "expire", edge, phone
 }' | expect_quick 'expiring every slot' \
   'made 1000, on phones 1000, at edges 0, counted 0, slots 0, tokens 0, on the wire 300000'
+
+# The other phones' messages are the very kinds that hold up an `expire` or a `goodbye`: offers to
+# the same edge, and its slots. Phone 2 says the goodbyes, and phone 3 has its slots expire.
+awk 'BEGIN {
+  print "roots 1 edges 1 phones 1000\ntap 2 1\ntimer 2 1\nflush\ntap 3 1"
+  sent = 6
+  for (phone = 4; phone <= 1001; phone++) {
+    print "tap", phone, 1
+    print "timer", phone, 1
+    offer = sent + 1
+    sent += 2
+    for (copies = 0; copies < 150; copies++) {
+      print "repeat", offer
+      print "repeat", offer
+      print "deliver", sent + 1
+      sent += 3
+    }
+  }
+  for (turn = 0; turn < 100000; turn++) {
+    print "timer 3 1"
+    print "deliver", sent + 1
+    print "lose", sent + 3
+    print "expire 1 3\ngoodbye 2"
+    sent += 4
+  }
+}' | expect_quick 'expiring and saying goodbye among offers and slots' \
+  'made 1000, on phones 999, at edges 1, counted 0, slots 998, tokens 0, on the wire 501396'
