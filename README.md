@@ -126,7 +126,7 @@ The script then stops with exit 2, and standard error says why, as in `taps: lin
 down`. Earlier output stays, and no summary follows. Exit codes 3 and 141 cover scripts too.
 
 A thousand nodes in each tier, with a million messages on the wire, take about a second and 90 MB.
-Each `goodbye` looks through the whole wire, which at that size takes 5 ms, and so may an `expire`.
+The messages on the wire don't slow an `expire` or a `goodbye`.
 
 ## What's proved
 
@@ -193,6 +193,8 @@ steps:
 - A node that has left never changes, and nor does one that's down until it restarts.
 - An `expire` that isn't refused removes that one slot and loses no tap. Every other slot, all else
   that the nodes keep and the wire stay as they were.
+- The work of an `expire` has a fixed limit, and that of a `goodbye` grows only with the edges that
+  the phone owes one, however busy the wire is. This counts a lookup in a map as fixed work.
 - Only delivering a message can open a slot, so one that has expired stays gone when its edge
   crashes and restarts.
 - A refused step changes no node and no message, and a `flush` that ends leaves the wire empty.
@@ -240,6 +242,7 @@ steps:
 | cluster.stet | All the nodes and the wire between them, with the claims about the whole system |
 | promises.stet, tally.stet | The definitions and lemmas behind those claims |
 | clearing.stet | The same for the claim that a phone leaves no slot |
+| census.stet | Counts of the offers and slots on the wire, for a script's `goodbye` and `expire` |
 | progress.stet | The proof that a handover can always finish. The command doesn't run it. |
 | network.stet, simulation.stet, event.stet | Time and chance: faults, viewers and timers |
 | script.stet, stage.stet, transcript.stet | Scripts: reading their steps, playing them and wording what happens |

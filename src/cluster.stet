@@ -1,5 +1,7 @@
 // All the nodes, and the messages on the wire between them. There's no time or chance here. A
 // caller decides what happens next, in any order that it likes.
+import cost
+import ./census { Census, has_distinct_numbers, is_census_of, is_unambiguous }
 import ./clearing { has_no_offer_from, strands_no_slot, will_clear_every_slot }
 import ./node { Body, Count, Id, Message, Node, Slot, Tier, is_expiry_of, only_notes }
 import ./promises { are_consistent, is_open, is_true_message }
@@ -17,6 +19,8 @@ pub type Cluster {
   pub readonly wire: Map<PacketId, Message> = Map(),
   // Packets are numbered in the order that they're sent.
   pub readonly next_packet: PacketId = first_packet,
+  // Only a script asks what's on the wire, and keeping count would slow a seeded run.
+  pub readonly census: Census?,
   // Whether any phone has said goodbye while an offer of its own was on the wire.
   pub readonly had_early_goodbye: ProofOnly<Bool> = proof_only(false),
 }
@@ -25,6 +29,11 @@ pub type Cluster {
     and every id, node in @nodes { (node.tier != :phone) == (id < @servers) }
   claim are_consistent(@nodes)
   claim every _, message in @wire { is_true_message(message, @nodes) }
+  // The census says exactly what's on the wire.
+  claim every packet, _ in @wire { packet < @next_packet }
+  claim if @census is some(census) { is_census_of(census, @wire, @nodes.size) }
+  claim every node in @nodes { has_distinct_numbers(node) }
+  claim every _, message in @wire { is_unambiguous(message, @nodes[message.from]) }
   // Every tap is in exactly one place: held by a node, or in a token that hasn't been taken.
   claim reached(:phone, @nodes) == @made
   claim every method except [tap] { @made == old @made }
@@ -97,7 +106,7 @@ pub spec fn has_sent(messages: [Message], first: PacketId, wire: Map<PacketId, M
   every at, message in messages { wire.get(first + at) == message }
 }
 
-pub fn Cluster.new(roots: Size, edges: Size, phones: Size) -> Cluster {
+pub fn Cluster.new(roots: Size, edges: Size, phones: Size, keeps_census: Bool = false) -> Cluster {
   claim result.roots == roots and result.servers == roots + edges
   claim result.nodes.size == roots + edges + phones and result.made == 0
   claim not result.had_early_goodbye
@@ -113,7 +122,8 @@ pub fn Cluster.new(roots: Size, edges: Size, phones: Size) -> Cluster {
     }
   })
 
-  Cluster { roots, servers: roots + edges, nodes }
+  census = if keeps_census { Census(nodes.size) } else { none }
+  Cluster { roots, servers: roots + edges, nodes, census }
 }
 
 // The tier of a node's peers.
@@ -142,18 +152,34 @@ pub fn Cluster.is_slot_filled(self, edge: Id, phone: Id) -> Bool {
 
 // Whether a message on the wire would have the phone fill a slot of this edge. An edge only tells
 // of a slot in answer to an offer, so without one the phone can't fill a slot that's gone.
+spec fn would_fill_slot(wire: Map<PacketId, Message>, edge: Node, phone: Node) -> Bool {
+  slot = edge.slots.get(phone.id) else return false
+  news = Message { from: edge.id, to: phone.id, body: :slot(slot) }
+  slot.round == phone.round and any _, message in wire { message == news }
+}
+
 pub fn Cluster.may_slot_be_filled(self, edge: Id, phone: Id) -> Bool {
   require edge < @nodes.size and phone < @nodes.size
+  claim result == would_fill_slot(@wire, @nodes[edge], @nodes[phone])
 
+  census = @census else panic("this cluster keeps no census")
   slot = @nodes[edge].slots.get(phone) else return false
-  news = Message { from: edge, to: phone, body: :slot(slot) }
-  slot.round == @nodes[phone].round and @wire.any((_, message) => message == news)
+  slot.round == @nodes[phone].round and census.slot_messages(edge, slot.number) > 0
+}
+
+pub fn Cluster.has_offer_on_wire(self, id: Id) -> Bool {
+  require id < @nodes.size
+  claim result == not has_no_offer_from(id, @wire)
+
+  census = @census else panic("this cluster keeps no census")
+  census.offers[id] > 0
 }
 
 // Has an edge forget a slot that no taps depend on.
 pub fn Cluster.expire(edit self, edge: Id, phone: Id) {
   require edge < @nodes.size and phone < @nodes.size
-  proved require not @is_slot_filled(edge, phone) and not @may_slot_be_filled(edge, phone)
+  proved require not @is_slot_filled(edge, phone)
+  proved require not would_fill_slot(@wire, @nodes[edge], @nodes[phone])
   claim is_expiry_of(phone, old @nodes[edge], @nodes[edge])
   claim changes_only(edge, old @nodes, @nodes)
   claim identical(self, Cluster { ..old self, nodes: @nodes })
@@ -193,6 +219,7 @@ pub fn Cluster.send_requests(edit self, id: Id, peer: Id) {
 pub type Order = as_kept | by_receiver
 
 fn in_order(take messages: List<Message>, order: Order) -> List<Message> {
+  claim cost.steps() <= 1000 * (messages.size + 1)
   claim result.size == messages.size
   claim every message in messages { result.has(message) }
   claim every message in result { messages.has(message) }
@@ -227,6 +254,7 @@ pub fn Cluster.send_reminders(edit self, id: Id, order: Order = :as_kept) {
 
 spec fn is_true_reminder(message: Message, cluster: Cluster) -> Bool {
   is_true_message(message, cluster.nodes)
+    and is_unambiguous(message, cluster.nodes[message.from])
     and message.to < cluster.servers
     and message.body is :token(_) | :slot(_)
 }
@@ -235,6 +263,7 @@ pub fn Cluster.send_goodbyes(edit self, id: Id, order: Order = :as_kept) {
   require id < @nodes.size
   claim has_sent(in_order(old @nodes[id].goodbyes(), order), old @next_packet, @wire)
   claim @had_early_goodbye == (old @had_early_goodbye or not has_no_offer_from(id, old @wire))
+  claim cost.steps() <= 1500 * (old @nodes[id].edges_used.size + 1)
 
   // What was sent before stays on the wire.
   claim @next_packet == old @next_packet + old @nodes[id].goodbyes().size
@@ -243,7 +272,8 @@ pub fn Cluster.send_goodbyes(edit self, id: Id, order: Order = :as_kept) {
   }
 
   @had_early_goodbye = proof_only(@had_early_goodbye or not has_no_offer_from(id, @wire))
-  for message in in_order(@nodes[id].goodbyes(), order) {
+  for at, message in in_order(@nodes[id].goodbyes(), order) {
+    invariant cost.steps() <= 1200 * (@nodes[id].edges_used.size + 1) + 200 * at
     invariant @had_early_goodbye or has_no_offer_from(id, @wire)
 
     @send(message)
@@ -287,9 +317,8 @@ pub fn Cluster.deliver(edit self, packet: PacketId) {
   // A sender may be gone before it's asked again, so its first answer lets the server close a slot.
   claim if asked.body is :slot(slot) { answered.1 is some(body) and closes(body, slot) }
 
-  message = @wire[packet]
   spec wire_before = @wire
-  @lose(packet)
+  message = @lose(packet)
   spec before = @nodes
   reply = @nodes[message.to].receive(message.from, message.body)
   prove reply == answered.1
@@ -301,7 +330,7 @@ pub fn Cluster.deliver(edit self, packet: PacketId) {
   }
 
   // The step keeps every promise, and can only move taps up a tier.
-  prove are_consistent(@nodes)
+  prove are_consistent(@nodes) by { cases message.body }
   prove tally.only_deals_with(message.from, before[message.to], @nodes[message.to])
   prove tally.is_fair_exchange(before[message.to], @nodes[message.to], before[message.from])
   spec received = tally.untaken(before[message.from], before[message.to])
@@ -334,11 +363,15 @@ pub fn Cluster.deliver(edit self, packet: PacketId) {
   if reply is some(body) { @send(Message { from: message.to, to: message.from, body }) }
 }
 
-pub fn Cluster.lose(edit self, packet: PacketId) {
+// Takes a packet off the wire, and returns its message.
+pub fn Cluster.lose(edit self, packet: PacketId) -> ignorable Message {
   require @wire.has(packet)
+  claim result == old @wire[packet]
   claim every other, message in @wire { other != packet and (old @wire).get(other) == message }
 
-  _ = @wire.swap_remove(packet)
+  message = @wire.swap_remove(packet) else panic("the packet isn't on the wire")
+  if edit @census is some(census) { census.add(message, copies: -1) }
+  message
 }
 
 // Puts a copy of a packet on the wire, and returns the copy's id.
@@ -354,12 +387,15 @@ pub fn Cluster.repeat(edit self, packet: PacketId) -> PacketId {
 
 fn Cluster.send(edit self, message: Message) {
   proved require is_true_message(message, @nodes) and is_true_total(message, @nodes)
+  proved require is_unambiguous(message, @nodes[message.from])
   proved require @had_early_goodbye or strands_no_slot(message, @nodes, @wire)
   proved require message.body is not :offer(_)
     or @nodes[message.from].held > 0
     or not has_no_offer_from(message.from, @wire)
+  claim message.body is :slot(_) or cost.steps() <= 100
 
   @wire[@next_packet] = message
+  if edit @census is some(census) { census.add(message, copies: 1) }
   @next_packet += 1
 }
 

@@ -45,7 +45,7 @@ fn Audit.follow(edit self, message: Message, before: Node, after: Node) {
 type Trial {
   // Whether phones say goodbye while their offers are on the wire. That may leave slots at edges.
   is_hasty: Bool,
-  cluster: Cluster = Cluster(2, 2, 2),
+  cluster: Cluster = Cluster(2, 2, 2, keeps_census: true),
   audit: Audit = Audit {},
 }
 

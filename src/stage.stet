@@ -76,7 +76,7 @@ pub type Refusal =
   | slot_on_wire(edge: Id, phone: Id)
 
 pub fn Stage.new(cast: Cast) -> Stage {
-  cluster = Cluster(cast.roots, cast.edges, cast.phones)
+  cluster = Cluster(cast.roots, cast.edges, cast.phones, keeps_census: true)
   Stage { presence: List.filled(cluster.nodes.size, Presence.running), cluster }
 }
 
@@ -207,9 +207,7 @@ fn Stage.say_goodbye(edit self, phone: Int) {
   id = @finished_phone(phone)
 
   // A phone can't see the wire. This stands in for its wait until no offer can still arrive.
-  if @cluster.wire.any((_, message) => message.from == id and message.body is :offer(_)) {
-    fail Refusal.offer_on_wire(id)
-  }
+  if @cluster.has_offer_on_wire(id) { fail Refusal.offer_on_wire(id) }
 
   @cluster.send_goodbyes(id, :by_receiver)
 }
