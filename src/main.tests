@@ -177,6 +177,20 @@ test "a setting that's out of range is refused" with scenarios {
   })
 }
 
+fn expect_too_large(option: Str, size: Str, limit: Int) {
+  outcome = run_command("{option} {size}")
+  expect outcome.exit_code == 2 and outcome.stdout == ""
+  expect outcome.stderr == "taps: {option}: must be at most {limit} (see --help)\n"
+}
+
+test "a mistyped size is refused" with scenarios {
+  with_tool(() => {
+    expect_too_large("--viewers", "4294967295", 1000000)
+    expect_too_large("--edges", "10001", 10000)
+    expect_too_large("--roots", "101", 100)
+  })
+}
+
 test "a reader that goes away ends the tool with 141" with scenarios {
   with_tool(() => {
     process = start_command(small)
