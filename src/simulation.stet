@@ -35,6 +35,12 @@ pub type Simulation {
 }
 
 pub fn Simulation.new(settings: Settings) -> Simulation {
+  // No settings make a cluster that's larger than the command allows.
+  spec cluster = result.cluster
+  claim cluster.roots <= 100
+    and cluster.servers - cluster.roots <= 10_000
+    and cluster.nodes.size - cluster.servers <= 1_000_000
+
   conditions = Conditions { loss: settings.loss, repeat: settings.repeat, delay: settings.delay }
   var rng = random.stream(settings.seed, 0)
   arrivals = List.filled_by(settings.viewers, _ => rng.below(settings.ticks)).sorted().reversed()
