@@ -35,9 +35,11 @@ can also play a failure that you choose, from a script.
     tmp/main --help
 
 The same options and `--seed` give the same run. It exits with 2 for a bad option, 141 if its
-reader goes away, and 3 if its output can't be written for another reason. A million viewers take
-about a minute and 500 MB. Each root talks to every other, so time and memory grow at least with the
-square of `--roots`.
+reader goes away, and 3 if its output can't be written for another reason.
+
+A run may have at most 1000000 `--viewers`, 10000 `--edges` and 100 `--roots`, and more is a bad
+option. A million viewers take about a minute and 500 MB. Each root talks to every other, so time
+and memory grow at least with the square of `--roots`.
 
 ## Playing a script
 

@@ -7,7 +7,7 @@ import io
 import system
 import ./narration
 import ./report { Report }
-import ./settings { Settings }
+import ./settings { Settings, limit_of }
 import ./simulation { Simulation }
 import ./transcript { Stop, Transcript }
 
@@ -21,7 +21,10 @@ fn run(write: fn([u8]) fails io.Error) -> u8 {
   }
 
   // If `read` printed the help, it would end the program before main saw whether that was written.
-  settings = cli.read<Settings>("taps", prints_help: false) catch e { return cli.report(e) }
+  settings = cli.read<Settings>("taps", prints_help: false) catch e {
+    return cli.report(with_limit(e))
+  }
+
   script = settings.script else {
     play_stream(settings, write)
     return 0
@@ -37,6 +40,15 @@ fn run(write: fn([u8]) fails io.Error) -> u8 {
   }
 
   0
+}
+
+// For a size that doesn't even fit an Int, `cli.read` only says that it's out of range.
+fn with_limit(take error: cli.Error) -> cli.Error {
+  limit = limit_of(error.name) else return error
+  word = Env.args()[error.position else return error]
+  digits = (word.cut('=').1 else word).trim_prefix("+")
+  is_huge = digits != "" and digits.bytes.all(byte => byte.is_digit()) and digits.to_int() is none
+  if is_huge { cli.invalid("taps", "{error.name}: must be at most {limit}") } else { error }
 }
 
 // The settings can't tell whether an option was given at its default, so this looks at the

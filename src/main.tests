@@ -178,9 +178,10 @@ test "a setting that's out of range is refused" with scenarios {
 }
 
 fn expect_too_large(option: Str, size: Str, limit: Int) {
-  outcome = run_command("{option} {size}")
-  expect outcome.exit_code == 2 and outcome.stdout == ""
-  expect outcome.stderr == "taps: {option}: must be at most {limit} (see --help)\n"
+  stderr = "taps: {option}: must be at most {limit} (see --help)\n"
+  for arguments in ["{option} {size}", "--trace {option}={size} --seed 2"] {
+    expect run_command(arguments) == CommandResult { exit_code: 2, stderr }
+  }
 }
 
 test "a mistyped size is refused" with scenarios {
@@ -188,6 +189,30 @@ test "a mistyped size is refused" with scenarios {
     expect_too_large("--viewers", "4294967295", 1000000)
     expect_too_large("--edges", "10001", 10000)
     expect_too_large("--roots", "101", 100)
+  })
+}
+
+const limits = [("--viewers", 1000000), ("--edges", 10000), ("--roots", 100)]
+
+test "any size above its limit is refused, however long it is" (excess: u32, zeros: u8)
+    with scenarios {
+  with_tool(() => {
+    for (option, limit) in limits {
+      expect_too_large(option, "{limit + 1 + excess}{"0".repeat(zeros)}", limit)
+    }
+  })
+}
+
+fn help_for(option: Str) -> Text {
+  output_of("--help").lines().first_where(line => line.contains(option)) else panic("no help")
+}
+
+test "the help gives each limit, and the next size is refused" with scenarios {
+  with_tool(() => {
+    for (option, limit) in limits {
+      expect help_for(option).contains(", at most {limit} (")
+      expect_too_large(option, "{limit + 1}", limit)
+    }
   })
 }
 

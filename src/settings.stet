@@ -1,22 +1,38 @@
 import cli
 import ./network { Percent, Positive }
 
+// A message or a line of help can't name a constant, so those below repeat these.
+const max_viewers = 1_000_000
+const max_edges = 10_000
+const max_roots = 100
+
+type Viewers = Int where it >= 0, "must be at least 0", it <= max_viewers, "must be at most 1000000"
+type Edges = Int where it >= 1, "must be at least 1", it <= max_edges, "must be at most 10000"
+type Roots = Int where it >= 1, "must be at least 1", it <= max_roots, "must be at most 100"
+
+pub table limit_of(option: Str) -> Int? {
+  "--viewers" => max_viewers
+  "--edges"   => max_edges
+  "--roots"   => max_roots
+  else        => none
+}
+
 // Simulates a livestream whose viewers hand their taps to edge servers, and those to roots.
 pub data Settings {
-  viewers: u32 = 5000,    // viewers who come, tap and leave
-  taps: u32 = 20,         // taps that each viewer makes
-  edges: Positive = 8,    // edge servers
-  roots: Positive = 3,    // permanent roots
-  ticks: Positive = 600,  // how long viewers keep arriving
-  linger: u32 = 60,       // the least that a phone stays after its last handover
-  delay: Positive = 3,    // the longest that a message takes
-  loss: Percent = 10,     // chance that a message is lost
-  repeat: Percent = 10,   // chance that a message comes twice
-  restart: Percent = 1,   // chance in each tick that a node crashes, and later restarts
-  switch: Percent = 2,    // chance in each tick that a phone or an edge changes server
-  vanish: Percent = 0,    // chance that a phone goes offline for good right after its last tap
-  seed: u64 = 1,          // the same seed gives the same run
-  trace: Bool = false,    // print every event before the report
+  viewers: Viewers = 5000,  // viewers who come, tap and leave, at most 1000000
+  taps: u32 = 20,           // taps that each viewer makes
+  edges: Edges = 8,         // edge servers, at most 10000
+  roots: Roots = 3,         // permanent roots, at most 100
+  ticks: Positive = 600,    // how long viewers keep arriving
+  linger: u32 = 60,         // the least that a phone stays after its last handover
+  delay: Positive = 3,      // the longest that a message takes
+  loss: Percent = 10,       // chance that a message is lost
+  repeat: Percent = 10,     // chance that a message comes twice
+  restart: Percent = 1,     // chance in each tick that a node crashes, and later restarts
+  switch: Percent = 2,      // chance in each tick that a phone or an edge changes server
+  vanish: Percent = 0,      // chance that a phone goes offline for good right after its last tap
+  seed: u64 = 1,            // the same seed gives the same run
+  trace: Bool = false,      // print every event before the report
   // play a script instead, with no other option
   script: cli.FileOrDash? = none,
 }

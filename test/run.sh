@@ -21,6 +21,12 @@ expect_figure 'root 2' 2,000,000
 expect_figure 'slots at edges' 0
 expect_figure 'tokens on vanished phones' 0
 
+# The largest sizes are allowed.
+"$PROGRAM" --roots 100 --edges 10000 --viewers 10 --ticks 10 > out
+expect_figure 'root 99' 200
+"$PROGRAM" --viewers 1000000 --taps 0 --linger 0 > out
+expect_figure 'taps made' 0
+
 # However long the stream, most messages reach somebody.
 figure() { sed -n "s/^  $1  *//p" out | tr -d ,; }
 for size in 10000 20000; do
