@@ -216,6 +216,12 @@ test "the help gives each limit, and the next size is refused" with scenarios {
   })
 }
 
+test "the help says that a script's dash is standard input" with scenarios {
+  with_tool(() => {
+    expect help_for("--script").ends_with("with no other option (- for standard input)")
+  })
+}
+
 test "a reader that goes away ends the tool with 141" with scenarios {
   with_tool(() => {
     process = start_command(small)
