@@ -210,7 +210,7 @@ fn help_for(option: Str) -> Text {
 test "the help gives each limit, and the next size is refused" with scenarios {
   with_tool(() => {
     for (option, limit) in limits {
-      expect help_for(option).contains(", at most {limit} (")
+      expect help_for(option).contains(" to {limit})")
       expect_too_large(option, "{limit + 1}", limit)
     }
   })

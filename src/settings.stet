@@ -1,7 +1,7 @@
 import cli
 import ./network { Percent, Positive }
 
-// A message or a line of help can't name a constant, so those below repeat these.
+// A `where`'s message can't name a constant, so those below repeat these.
 const max_viewers = 1_000_000
 const max_edges = 10_000
 const max_roots = 100
@@ -19,10 +19,10 @@ pub table limit_of(option: Str) -> Int? {
 
 // Simulates a livestream whose viewers hand their taps to edge servers, and those to roots.
 pub data Settings {
-  viewers: Viewers = 5000,  // viewers who come, tap and leave, at most 1000000
+  viewers: Viewers = 5000,  // viewers who come, tap and leave
   taps: u32 = 20,           // taps that each viewer makes
-  edges: Edges = 8,         // edge servers, at most 10000
-  roots: Roots = 3,         // permanent roots, at most 100
+  edges: Edges = 8,         // edge servers
+  roots: Roots = 3,         // permanent roots
   ticks: Positive = 600,    // how long viewers keep arriving
   linger: u32 = 60,         // the least that a phone stays after its last handover
   delay: Positive = 3,      // the longest that a message takes
