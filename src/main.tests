@@ -222,6 +222,33 @@ test "the help says that a script's dash is standard input" with scenarios {
   })
 }
 
+// The library writes part of it, so a change there shows here too.
+test "the help says just this" with scenarios {
+  with_tool(() => {
+    expect output_of(each("--help", "-h")) == """
+      usage: taps [options]
+      Simulates a livestream whose viewers hand their taps to edge servers, and those to roots.
+        --viewers N        viewers who come, tap and leave (0 to 1000000) (5000 by default)
+        --taps N           taps that each viewer makes (20 by default)
+        --edges N          edge servers (1 to 10000) (8 by default)
+        --roots N          permanent roots (1 to 100) (3 by default)
+        --ticks TICKS      how long viewers keep arriving (600 by default)
+        --linger TICKS     the least that a phone stays after its last handover (60 by default)
+        --delay TICKS      the longest that a message takes (3 by default)
+        --loss PERCENT     chance that a message is lost (10 by default)
+        --repeat PERCENT   chance that a message comes twice (10 by default)
+        --restart PERCENT  chance in each tick that a node crashes, and later restarts (1 by default)
+        --switch PERCENT   chance in each tick that a phone or an edge changes server (2 by default)
+        --vanish PERCENT   chance that a phone goes offline for good right after its last tap (0 by default)
+        --seed N           the same seed gives the same run (1 by default)
+        --trace            print every event before the report
+        --script FILE      play a script instead, with no other option (- for standard input)
+        -h, --help
+
+      """
+  })
+}
+
 test "a reader that goes away ends the tool with 141" with scenarios {
   with_tool(() => {
     process = start_command(small)
