@@ -22,7 +22,9 @@ fn run(write: fn([u8]) fails io.Error) -> u8 {
 
   // If `read` printed the help, it would end the program before main saw whether that was written.
   settings = cli.read<Settings>("taps", prints_help: false) catch e {
-    return cli.report(with_limit(e))
+    if e.reason != :help { return cli.report(with_limit(e)) }
+    write_help(e.help, write)
+    return 0
   }
 
   script = settings.script else {
@@ -40,6 +42,13 @@ fn run(write: fn([u8]) fails io.Error) -> u8 {
   }
 
   0
+}
+
+// The library says that a dash may be standard output too, but a script is only read.
+fn write_help(lines: [LogLine], write: fn([u8]) fails io.Error) {
+  for line in lines {
+    write("{line}\n".replace("standard input or output", "standard input"))
+  }
 }
 
 // For a size that doesn't even fit an Int, `cli.read` only says that it's out of range.
