@@ -1,18 +1,7 @@
 # Notes
 
 ## Open questions
-**Should `expire` ever be allowed to lose taps?** An edge confirms a token whose slot is gone
-without counting it, since it can't tell it from a repeat. So expiring a slot that's still needed
-would break rules 2, 5 and 10. The rules outrank the ticket, so `expire E P` is also refused in two
-cases that the ticket doesn't list, even if P is down, since it may restart:
-
-- P has a token for that slot.
-- A message that tells P of that slot is on the wire, and P is still in the slot's round, so it
-  would fill it.
-
-So the slot of a phone that vanished with an untaken token can never expire. Nor could a real edge
-make this check, as it can't see the phone or the wire. To expire any slot, either those taps may be
-lost, or the edge has to keep some record of what expired.
+None.
 
 ## Rules that must always hold
 1. No tap is counted twice, however late a message arrives.
@@ -34,13 +23,15 @@ lost, or the edge has to keep some record of what expired.
 13. A slot that has expired stays gone when its edge crashes and restarts.
 14. A root always shows its own count plus the highest count that has reached it from each other
     root, however often it has restarted.
+15. `expire` never loses taps, and an edge keeps no record of what expired. So `expire E P` is
+    refused while P has a token for that slot, and while a message on the wire would have P fill
+    it. Both hold even if P is down, since it may restart.
 
 ## Other rules
 - Nodes are numbered from 0: the roots, then the edges, then the phones in order of arrival.
 - A token can only go to the server that opened its slot, even after a switch. Later taps go to the
   new server meanwhile.
 - A phone's display rises at once with its own taps. Displays may lag, and needn't agree mid-stream.
-- A vanished phone's slots stay, since its token may only be late. Only a script can expire one.
 - A crashed node keeps its counts, slots, tokens and display, and a phone the edges that it owes a
   goodbye.
 

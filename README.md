@@ -130,6 +130,17 @@ down`. Earlier output stays, and no summary follows. Exit codes 3 and 141 cover 
 A thousand nodes in each tier, with a million messages on the wire, take about a second and 90 MB.
 The messages on the wire don't slow an `expire` or a `goodbye`.
 
+## Limits
+
+- `expire` may never lose taps, and an edge keeps no record of what expired. So a slot can't expire
+  while its phone has a token for it, or a message on the wire would have the phone fill it. If the
+  phone has vanished with that token, and no copy is left on the wire, the slot stays for good.
+- A vanished phone's slots stay in a seeded run, since its token may only be late. Only a script can
+  expire one.
+- A token waits for its own server, even one that never restarts.
+- A phone can't leave until every edge that it made an offer to has answered its goodbye, even if
+  its taps are all counted and that edge stays down.
+
 ## What's proved
 
 A sender starts a new *round* each time it fills a token. It *declines* a slot by telling the server
@@ -228,8 +239,8 @@ steps:
   exceed the taps made.
 - That the simulation restarts the nodes that crash, and that they lose their unsent messages,
   their timers and their choice of server.
-- The network's delays and fault rates, the timers, how viewers come and go, the trace and the exit
-  codes.
+- The network's delays and fault rates, the timers, how viewers come and go, the trace, the help,
+  which options are refused and the exit codes.
 - How a script is read, which steps are refused, that each of the others does what its row says, the
   order of its messages, that `flush` ends, and all that's printed. Random scripts are compared with
   a plain model, line by line.
