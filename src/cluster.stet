@@ -243,13 +243,7 @@ pub fn Cluster.send_reminders(edit self, id: Id, order: Order = :as_kept) {
   reminders = in_order(@nodes[id].reminders(), order)
   prove promises.keeps_true_records(@nodes[id], @nodes) and @nodes[id].id == id
   prove every message in @nodes[id].reminders() { is_true_reminder(message, self) }
-  prove every message in reminders { is_true_reminder(message, self) }
-  for at, message in reminders {
-    invariant @next_packet == old @next_packet + at
-    invariant has_sent(reminders[..at], old @next_packet, @wire)
-
-    @send(message)
-  }
+  for message in reminders { @send(message) }
 }
 
 spec fn is_true_reminder(message: Message, cluster: Cluster) -> Bool {

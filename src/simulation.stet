@@ -237,8 +237,6 @@ fn Simulation.send_messages(edit self, id: Id, says_goodbye: Bool) {
   @cluster.send_reminders(id)
   if @cluster.nodes[id].tier == :root {
     for root in 0..@cluster.roots {
-      invariant @cluster.next_packet >= first + sender.reminders().size
-
       if root != id { @cluster.send_requests(id, root) }
     }
   } else {

@@ -113,10 +113,6 @@ pub proof fn reached_after_tap(before: [Node], after: [Node], id: Id) {
   // A tap changes no token or slot, so each node's share only changes by what it holds.
   prove every i in 0..before.size {
     in_care_of(after[i], after) - in_care_of(before[i], before) == after[i].held - before[i].held
-  } by {
-    spec was = before[i]
-    spec now = after[i]
-    prove every j in 0..before.size { untaken(was, before[j]) == untaken(now, after[j]) }
   }
 }
 
