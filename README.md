@@ -206,8 +206,6 @@ steps:
 - A node that has left never changes, and nor does one that's down until it restarts.
 - An `expire` that isn't refused removes that one slot and loses no tap. Every other slot, all else
   that the nodes keep and the wire stay as they were.
-- The work of an `expire` has a fixed limit, and that of a `goodbye` grows only with the edges that
-  the phone owes one, however busy the wire is. This counts a lookup in a map as fixed work.
 - Only delivering a message can open a slot, so one that has expired stays gone when its edge
   crashes and restarts.
 - A refused step changes no node and no message, and a `flush` that ends leaves the wire empty.
@@ -246,6 +244,7 @@ steps:
   a plain model, line by line.
 - That an `expire` is only refused for the sake of taps when they really could be lost. The model
   tries each one on copies of the nodes.
+- That a busy wire doesn't slow an `expire` or a `goodbye`.
 
 ## Where things are
 

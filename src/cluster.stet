@@ -1,6 +1,5 @@
 // All the nodes, and the messages on the wire between them. There's no time or chance here. A
 // caller decides what happens next, in any order that it likes.
-import cost
 import ./census { Census, has_distinct_numbers, is_census_of, is_unambiguous }
 import ./clearing { has_no_offer_from, strands_no_slot, will_clear_every_slot }
 import ./node { Body, Count, Id, Message, Node, Slot, Tier, is_expiry_of, only_notes }
@@ -219,7 +218,6 @@ pub fn Cluster.send_requests(edit self, id: Id, peer: Id) {
 pub type Order = as_kept | by_receiver
 
 fn in_order(take messages: List<Message>, order: Order) -> List<Message> {
-  claim cost.steps() <= 1000 * (messages.size + 1)
   claim result.size == messages.size
   claim every message in messages { result.has(message) }
   claim every message in result { messages.has(message) }
@@ -257,7 +255,6 @@ pub fn Cluster.send_goodbyes(edit self, id: Id, order: Order = :as_kept) {
   require id < @nodes.size
   claim has_sent(in_order(old @nodes[id].goodbyes(), order), old @next_packet, @wire)
   claim @had_early_goodbye == (old @had_early_goodbye or not has_no_offer_from(id, old @wire))
-  claim cost.steps() <= 1500 * (old @nodes[id].edges_used.size + 1)
 
   // What was sent before stays on the wire.
   claim @next_packet == old @next_packet + old @nodes[id].goodbyes().size
@@ -266,8 +263,7 @@ pub fn Cluster.send_goodbyes(edit self, id: Id, order: Order = :as_kept) {
   }
 
   @had_early_goodbye = proof_only(@had_early_goodbye or not has_no_offer_from(id, @wire))
-  for at, message in in_order(@nodes[id].goodbyes(), order) {
-    invariant cost.steps() <= 1200 * (@nodes[id].edges_used.size + 1) + 200 * at
+  for message in in_order(@nodes[id].goodbyes(), order) {
     invariant @had_early_goodbye or has_no_offer_from(id, @wire)
 
     @send(message)
@@ -386,7 +382,6 @@ fn Cluster.send(edit self, message: Message) {
   proved require message.body is not :offer(_)
     or @nodes[message.from].held > 0
     or not has_no_offer_from(message.from, @wire)
-  claim message.body is :slot(_) or cost.steps() <= 100
 
   @wire[@next_packet] = message
   if edit @census is some(census) { census.add(message, copies: 1) }

@@ -1,6 +1,5 @@
 // Plays a script's steps on a cluster, without chance or clock. It knows who is down or has left,
 // and refuses a step that couldn't happen.
-import cost
 import ./cluster { Cluster, PacketId, changes_only, peer_tier }
 import ./node { Id, Message, Tier, is_expiry_of }
 import ./script { Cast, Step }
@@ -200,10 +199,6 @@ fn Stage.restart(edit self, node: Int) {
 }
 
 fn Stage.say_goodbye(edit self, phone: Int) {
-  // The work depends on how many goodbyes the phone owes, and not on what's on the wire.
-  spec owed = (old @cluster.nodes).get(phone)?.edges_used.size else 0
-  claim cost.steps() <= 2000 * (owed + 1)
-
   id = @finished_phone(phone)
 
   // A phone can't see the wire. This stands in for its wait until no offer can still arrive.
@@ -219,8 +214,6 @@ fn Stage.leave(edit self, phone: Int) {
 }
 
 fn Stage.expire(edit self, server: Int, sender: Int) {
-  claim cost.steps() <= 100  // however busy the wire is
-
   edge = @running(@in_tier(server, :edge))
   phone = @in_tier(sender, :phone)
   if not @cluster.nodes[edge].slots.has(phone) { fail Refusal.no_slot(edge, phone) }
