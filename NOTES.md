@@ -4,36 +4,29 @@
 None.
 
 ## Rules that must always hold
-1. No tap is counted twice, however late a message arrives.
-2. No tap is lost: once the handovers are complete, the roots have exactly the taps that were made.
-3. A displayed total never falls.
-4. A displayed total never exceeds the taps really made.
-5. A token is forgotten only after evidence that its count was taken.
-6. No edge ever has a slot for a phone that has left without vanishing, and it keeps no other
+No seeded run and no script may break these.
+
+1. Every tap is in exactly one place: on a phone, at an edge or counted. So none is counted twice,
+   however late a message arrives, every summary of a script adds up, and once the handovers are
+   complete the roots have exactly the taps that were made.
+2. A displayed total never falls, and never exceeds the taps really made.
+3. A root always shows its own count plus the highest count that has reached it from each other
+   root, however often it has restarted.
+4. A token is forgotten only after evidence that its count was taken.
+5. No edge ever has a slot for a phone that has left without vanishing, and it keeps no other
    record of a phone. This rule alone may rely on no message taking more than ten times `--delay`.
-   A script has no clock, so there a goodbye is refused while the phone has an offer on the wire.
-7. A node acts only on its own records, its timers and the messages that reach it.
-8. An edge sends a phone nothing but answers, one at most for each message that reaches it from that
+6. A node acts only on its own records, its timer and the messages that reach it.
+7. An edge sends a phone nothing but answers, one at most for each message that reaches it from that
    phone.
-9. A phone that's still there can finish its handover, from any state, by its own retries.
-10. In every summary of a script, the taps made equal those on phones, at edges and counted,
-    together.
-11. No script can break any of these rules.
-12. Expiring a slot leaves every other slot as it was, at that edge and elsewhere.
-13. A slot that has expired stays gone when its edge crashes and restarts.
-14. A root always shows its own count plus the highest count that has reached it from each other
-    root, however often it has restarted.
-15. `expire` never loses taps, and an edge keeps no record of what expired. So `expire E P` is
-    refused while P has a token for that slot, and while a message on the wire would have P fill
-    it. Both hold even if P is down, since it may restart.
+8. A phone that's still there can finish its handover, from any state, by its own retries.
+9. Expiring a slot loses no taps, even if its phone is down and later restarts, and leaves every
+   other slot as it was. The edge keeps no record of the slot, which stays gone when that edge
+   crashes and restarts.
 
 ## Other rules
-- Nodes are numbered from 0: the roots, then the edges, then the phones in order of arrival.
 - A token can only go to the server that opened its slot, even after a switch. Later taps go to the
   new server meanwhile.
 - A phone's display rises at once with its own taps. Displays may lag, and needn't agree mid-stream.
-- A crashed node keeps its counts, slots, tokens and display, and a phone the edges that it owes a
-  goodbye.
 
 ### In a script
 - Lines may end in CR LF, a leading byte-order mark is skipped, and a comment may hold any bytes.
@@ -56,21 +49,19 @@ None.
   `--linger` ticks. Ticks in which it's down don't count, and a crash doesn't start the count again.
   It answers all that has reached it before it goes.
 - After lingering for ten times `--delay`, a phone says goodbye once a period to each edge that it
-  made an offer to, until that edge answers. It only leaves when they all have. A slot that it never
-  filled or declined stays open until that goodbye.
-- With no losses or crashes, a phone goes within `--linger` or twenty times `--delay` ticks of its
-  last token's confirmation, whichever is more.
-- A vanished phone's taps that reached no edge don't count. They're reported as stranded.
+  made an offer to, until that edge answers. A slot that it never filled or declined stays open
+  until that goodbye.
+- A vanished phone's taps are stranded, and don't count, if they reached no edge. Those in a token
+  that an edge took do count, though the phone may still have that token.
 - The stream ends when `--ticks` have passed and the last tap is made. Losses, repeats, crashes and
   random switches stop then, and the run goes on until the servers agree and the wire is empty.
   It doesn't wait for a crashed server whose saved state already agrees.
 - A message takes from 1 to `--delay` ticks, and its repeat up to ten times as long.
-- A node sends its offer and tokens again every `2 * delay + 1` ticks, and a root its open slots. A
-  node switches server after three such periods of silence. Once the viewers have gone, servers that
-  agree only reply.
-- A crashed node is down for 1 to 20 ticks. It loses its unsent messages, its timers for retries and
-  silence, and its choice of server.
+- A node's timer fires once a period, which is `2 * delay + 1` ticks. A node switches server after
+  three periods of silence. Once the viewers have gone, servers that agree only reply.
+- A crashed node is down for 1 to 20 ticks. It keeps its counts, slots, tokens and display, and the
+  goodbyes that it owes. It loses its unsent messages, its timer, its choice of server and how long
+  that server has been silent.
 - The timeline has at most 20 rows. Each "shows" column is the highest display in that tier, and
   phones that have gone are still included there and under "tokens".
 - "Most slots at edges at once" is the most that were open at the end of any tick.
-- A vanished phone's token may have been counted already. Only those that weren't are stranded.
