@@ -134,6 +134,53 @@ test "a stream with no viewers prints just this" with scenarios {
   })
 }
 
+test "a seed always plays the same stream" with scenarios {
+  with_tool(() => {
+    sizes = "--viewers 30 --taps 8 --edges 3 --roots 2 --ticks 120 --linger 5 --delay 2"
+    faults = "--loss 20 --repeat 25 --restart 3 --switch 10 --vanish 30"
+    expect output_of("{sizes} {faults} --seed 1") == """
+      tick  watching  made  counted  root shows  edge shows  phone shows  slots  tokens
+        16         4     9        0           0           2            3      2       1
+        32         5    39        1           1           7           10      4       1
+        48         9    53       13          13          17           10      4       4
+        64        13    94       35          35          30           29     11       7
+        80        15   136       60          60          69           71     12       5
+        96        18   175       60          60          95           95     16       6
+       112        20   198       96          96         115          122     18       7
+       128        19   233      139         139         160          147     15       6
+       144         9   240      183         183         197          172     12       5
+       160         4   240      206         206         206          206      5       2
+       172         0   240      206         206         206          206      5       2
+
+      Totals
+        taps made                                    240
+        counted at the roots                         206
+        stranded on vanished phones                   34
+
+      Displays
+        root 0                                       206
+        root 1                                       206
+
+      Leftover bookkeeping
+        slots at edges                                 5
+        most slots at edges at once                   16
+        slots at roots                                 0
+        tokens at edges                                0
+        tokens on vanished phones                      2
+
+      Traffic and faults
+        messages delivered                         1,515
+        messages lost                                309
+        messages repeated                            338
+        messages to or from offline nodes            399
+        crashes                                       52
+        server switches                              181
+        phones that vanished                           6
+
+      """
+  })
+}
+
 test "the report agrees with the trace above it" with scenarios {
   with_tool(() => {
     output = output_of("--viewers 10 --taps 5 --ticks 30 --linger 5 --vanish 30 --trace")
@@ -410,6 +457,45 @@ fn expect_refusal(output: Str, step: Str, complaint: Str) {
     == CommandResult { exit_code: 2, stdout: "{output}\n", stderr: "taps: {complaint}\n" }
 }
 
+test "a phone that's tapped after its goodbye can't leave on the old answer" with scenarios {
+  with_tool(() => {
+    output = """
+      > roots 1 edges 2 phones 1
+      > tap 3 1
+      > timer 3 1
+      #1 phone 3 -> edge 1: offer in round 0
+      #2 phone 3 -> edge 1: what's the total?
+      > flush
+      #3 edge 1 -> phone 3: slot 0 is open for round 0
+      #4 edge 1 -> phone 3: the total is 0
+      #5 phone 3 -> edge 1: token of 1 for slot 0
+      #6 edge 1 -> phone 3: slot 0 was taken
+      > goodbye 3
+      #7 phone 3 -> edge 1: goodbye in round 1
+      > deliver 7
+      #8 edge 1 -> phone 3: no slot is left from before round 1
+      > tap 3 2
+      > deliver 8
+      > timer 3 2
+      #9 phone 3 -> edge 2: offer in round 1
+      #10 phone 3 -> edge 2: what's the total?
+      > flush
+      #11 edge 2 -> phone 3: slot 0 is open for round 1
+      #12 edge 2 -> phone 3: the total is 0
+      #13 phone 3 -> edge 2: token of 2 for slot 0
+      #14 edge 2 -> phone 3: slot 0 was taken
+      > goodbye 3
+      #15 phone 3 -> edge 1: goodbye in round 2
+      #16 phone 3 -> edge 2: goodbye in round 2
+      > lose 15
+      > flush
+      #17 edge 2 -> phone 3: no slot is left from before round 2
+      """
+
+    expect_refusal(output, "leave 3", "line 14: phone 3 needs an answer to its goodbye from edge 1")
+  })
+}
+
 test "a slot can't expire twice" with scenarios {
   with_tool(() => {
     output = """
@@ -476,10 +562,12 @@ test "a root can't expire a slot" with scenarios {
   })
 }
 
-test "an empty script is refused" with scenarios {
+test "a script with no steps is refused at the line after its last" with scenarios {
   with_tool(() => {
-    stderr = "taps: line 1: the first step must be `roots R edges E phones P`\n"
-    expect run_command("--script -") == CommandResult { exit_code: 2, stderr }
+    for (input, line) in [("", 1), ("# No steps.\n\n", 3)] {
+      stderr = "taps: line {line}: the first step must be `roots R edges E phones P`\n"
+      expect run_command("--script -", input) == CommandResult { exit_code: 2, stderr }
+    }
   })
 }
 
@@ -492,6 +580,22 @@ test "a script may have a byte-order mark, CR LF, any comment and no last newlin
         > roots 1 edges 1 phones 1
         > tap 02 7
         made 7, on phones 7, at edges 0, counted 0, slots 0, tokens 0, on the wire 0
+
+        """,
+    }
+  })
+}
+
+test "a comment may touch a number, and leading zeros are echoed" with scenarios {
+  with_tool(() => {
+    input = "\u{feff}roots 1 edges 1 phones 1\r\n\r\ntap 02 1000000# the most\r\nshow 002"
+    expect run_command("--script -", input) == CommandResult {
+      stdout: """
+        > roots 1 edges 1 phones 1
+        > tap 02 1000000
+        > show 002
+        phone 2: holds 1000000, shows 1000000, slots 0, tokens 0
+        made 1000000, on phones 1000000, at edges 0, counted 0, slots 0, tokens 0, on the wire 0
 
         """,
     }

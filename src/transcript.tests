@@ -434,6 +434,151 @@ test "a root's old count doesn't replace a higher one that was heard before a re
     """)
 }
 
+test "two edges open a slot for the same taps, and the phone declines the second" {
+  expect_output("""
+    > roots 1 edges 2 phones 1
+    > tap 3 5
+    > timer 3 1
+    #1 phone 3 -> edge 1: offer in round 0
+    #2 phone 3 -> edge 1: what's the total?
+    > timer 3 2
+    #3 phone 3 -> edge 2: offer in round 0
+    #4 phone 3 -> edge 2: what's the total?
+    > flush
+    #5 edge 1 -> phone 3: slot 0 is open for round 0
+    #6 edge 1 -> phone 3: the total is 0
+    #7 edge 2 -> phone 3: slot 0 is open for round 0
+    #8 edge 2 -> phone 3: the total is 0
+    #9 phone 3 -> edge 1: token of 5 for slot 0
+    #10 phone 3 -> edge 2: slot 0 is declined
+    #11 edge 1 -> phone 3: slot 0 was taken
+    > show 1
+    edge 1: holds 5, shows 5, slots 0, tokens 0
+    > show 2
+    edge 2: holds 0, shows 0, slots 0, tokens 0
+    made 5, on phones 0, at edges 5, counted 0, slots 0, tokens 0, on the wire 0
+    """)
+}
+
+test "an edge switches root with its token lost, and that token then comes twice" {
+  expect_output("""
+    > roots 2 edges 1 phones 1
+    > tap 3 4
+    > timer 3 2
+    #1 phone 3 -> edge 2: offer in round 0
+    #2 phone 3 -> edge 2: what's the total?
+    > flush
+    #3 edge 2 -> phone 3: slot 0 is open for round 0
+    #4 edge 2 -> phone 3: the total is 0
+    #5 phone 3 -> edge 2: token of 4 for slot 0
+    #6 edge 2 -> phone 3: slot 0 was taken
+    > timer 2 0
+    #7 edge 2 -> root 0: offer in round 0
+    #8 edge 2 -> root 0: what's the total?
+    > lose 8
+    > deliver 7
+    #9 root 0 -> edge 2: slot 0 is open for round 0
+    > deliver 9
+    #10 edge 2 -> root 0: token of 4 for slot 0
+    > lose 10
+    > tap 3 2
+    > timer 3 2
+    #11 phone 3 -> edge 2: offer in round 1
+    #12 phone 3 -> edge 2: what's the total?
+    > flush
+    #13 edge 2 -> phone 3: slot 1 is open for round 1
+    #14 edge 2 -> phone 3: the total is 4
+    #15 phone 3 -> edge 2: token of 2 for slot 1
+    #16 edge 2 -> phone 3: slot 1 was taken
+    > show
+    made 6, on phones 0, at edges 6, counted 0, slots 1, tokens 1, on the wire 0
+    > timer 2 1
+    #17 edge 2 -> root 0: token of 4 for slot 0
+    #18 edge 2 -> root 1: offer in round 1
+    #19 edge 2 -> root 1: what's the total?
+    > repeat 17
+    #20 edge 2 -> root 0: token of 4 for slot 0
+    > flush
+    #21 root 0 -> edge 2: slot 0 was taken
+    #22 root 1 -> edge 2: slot 0 is open for round 1
+    #23 root 1 -> edge 2: the total is 0
+    #24 root 0 -> edge 2: slot 0 was taken
+    #25 edge 2 -> root 1: token of 2 for slot 0
+    #26 root 1 -> edge 2: slot 0 was taken
+    > timer 0
+    #27 root 0 -> root 1: my count is 4
+    > timer 1
+    #28 root 1 -> root 0: my count is 2
+    > flush
+    > show 0
+    root 0: holds 4, shows 6, slots 0, tokens 0
+    > show 1
+    root 1: holds 2, shows 6, slots 0, tokens 0
+    made 6, on phones 0, at edges 0, counted 6, slots 0, tokens 0, on the wire 0
+    """)
+}
+
+test "a slot that the phone would decline expires while it's on the wire" {
+  expect_output("""
+    > roots 1 edges 2 phones 1
+    > tap 3 3
+    > timer 3 1
+    #1 phone 3 -> edge 1: offer in round 0
+    #2 phone 3 -> edge 1: what's the total?
+    > lose 2
+    > deliver 1
+    #3 edge 1 -> phone 3: slot 0 is open for round 0
+    > timer 3 2
+    #4 phone 3 -> edge 2: offer in round 0
+    #5 phone 3 -> edge 2: what's the total?
+    > deliver 4
+    #6 edge 2 -> phone 3: slot 0 is open for round 0
+    > deliver 6
+    #7 phone 3 -> edge 2: token of 3 for slot 0
+    > expire 1 3
+    > show 1
+    edge 1: holds 0, shows 0, slots 0, tokens 0
+    > flush
+    #8 phone 3 -> edge 1: slot 0 is declined
+    #9 edge 2 -> phone 3: the total is 0
+    #10 edge 2 -> phone 3: slot 0 was taken
+    made 3, on phones 0, at edges 3, counted 0, slots 0, tokens 0, on the wire 0
+    """)
+}
+
+test "a late total doesn't lower a phone's display" {
+  expect_output("""
+    > roots 1 edges 1 phones 2
+    > timer 3 1
+    #1 phone 3 -> edge 1: what's the total?
+    > deliver 1
+    #2 edge 1 -> phone 3: the total is 0
+    > tap 2 7
+    > timer 2 1
+    #3 phone 2 -> edge 1: offer in round 0
+    #4 phone 2 -> edge 1: what's the total?
+    > deliver 3
+    #5 edge 1 -> phone 2: slot 0 is open for round 0
+    > deliver 5
+    #6 phone 2 -> edge 1: token of 7 for slot 0
+    > deliver 6
+    #7 edge 1 -> phone 2: slot 0 was taken
+    > tap 3 1
+    > timer 3 1
+    #8 phone 3 -> edge 1: offer in round 0
+    #9 phone 3 -> edge 1: what's the total?
+    > deliver 9
+    #10 edge 1 -> phone 3: the total is 7
+    > deliver 10
+    > show 3
+    phone 3: holds 1, shows 8, slots 0, tokens 0
+    > deliver 2
+    > show 3
+    phone 3: holds 1, shows 8, slots 0, tokens 0
+    made 8, on phones 1, at edges 7, counted 0, slots 0, tokens 1, on the wire 3
+    """)
+}
+
 const cast = "roots 1 edges 2 phones 1"
 const offered = "roots 1 edges 2 phones 1; tap 3 1; timer 3 2; timer 3 1"
 
