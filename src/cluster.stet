@@ -142,13 +142,6 @@ pub fn Cluster.tap(edit self, phone: Id, times: Count = 1) {
   @made += times
 }
 
-// Whether the phone has a token for the slot that this edge has open for it.
-pub fn Cluster.is_slot_filled(self, edge: Id, phone: Id) -> Bool {
-  require edge < @nodes.size and phone < @nodes.size
-
-  @nodes[phone].tokens.get(edge) is some(token) and @nodes[edge].slots.get(phone) == token.slot
-}
-
 // Whether a message on the wire would have the phone fill a slot of this edge. An edge only tells
 // of a slot in answer to an offer, so without one the phone can't fill a slot that's gone.
 spec fn would_fill_slot(wire: Map<PacketId, Message>, edge: Node, phone: Node) -> Bool {
@@ -177,7 +170,7 @@ pub fn Cluster.has_offer_on_wire(self, id: Id) -> Bool {
 // Has an edge forget a slot that no taps depend on.
 pub fn Cluster.expire(edit self, edge: Id, phone: Id) {
   require edge < @nodes.size and phone < @nodes.size
-  proved require not @is_slot_filled(edge, phone)
+  proved require not @nodes[phone].has_filled_slot_at(@nodes[edge])
   proved require not would_fill_slot(@wire, @nodes[edge], @nodes[phone])
   claim is_expiry_of(phone, old @nodes[edge], @nodes[edge])
   claim changes_only(edge, old @nodes, @nodes)
@@ -397,91 +390,4 @@ pub fn Cluster.may_leave(self, phone: Id) -> Bool {
   }
 
   @nodes[phone].may_leave()
-}
-
-// The taps that have reached the roots.
-pub fn Cluster.counted(self) -> Int {
-  // No tap is counted twice, and none is lost once every handover is complete.
-  claim result <= @made
-  claim if every node in @nodes[@roots..] { node.has_handed_over() } { result == @made }
-  claim result == reached(:root, @nodes)
-
-  proof tally.reached_roots(@nodes, @roots)
-  proof tally.reached_when_handed_over(@nodes)
-  @nodes[..@roots].sum(root => root.held)
-}
-
-// The taps that are still on phones: those that are held, and those in tokens that weren't taken.
-pub fn Cluster.on_phones(self) -> Int {
-  // They're exactly the taps that were made and haven't reached an edge.
-  claim result == @made - reached(:edge, @nodes)
-
-  // None of them is counted as well. Once the edges have handed over, they're all that's missing.
-  claim 0 <= result <= @made - @counted()
-  claim if every node in @nodes { node.tier != :edge or node.has_handed_over() } {
-    @counted() + result == @made
-  }
-
-  proof tally.reached_is_ordered(@nodes)
-  proof tally.reached_when_edges_handed_over(@nodes)
-
-  // A tier has the taps that have reached it, less those that have reached the one above.
-  proof tally.each_tier_has_the_rest(@nodes)
-  @in_care_of(:phone)
-}
-
-// The taps that edges hold, and those in their tokens that weren't taken.
-pub fn Cluster.at_edges(self) -> Int {
-  // They're exactly the taps that have reached an edge, and no root.
-  claim result == reached(:edge, @nodes) - reached(:root, @nodes)
-
-  // A tier has the taps that have reached it, less those that have reached the one above.
-  proof tally.each_tier_has_the_rest(@nodes)
-  @in_care_of(:edge)
-}
-
-fn Cluster.in_care_of(self, tier: Tier) -> Int {
-  claim result == tally.at_tier(tier, @nodes)
-
-  var taps = 0
-  for sender in @nodes {
-    if sender.tier == tier { taps += sender.held + @in_untaken_tokens(sender) }
-  }
-
-  taps
-}
-
-fn Cluster.in_untaken_tokens(self, sender: Node) -> Int {
-  proved require promises.keeps_true_records(sender, @nodes)
-  claim result == @nodes.sum(server => tally.untaken(sender, server))
-
-  proof tally.untaken_by_token(sender, @nodes, sender.tokens.size)
-  sender.tokens.entry_list().sum(entry => {
-    if @nodes[entry.key].slots.get(sender.id) == entry.value.slot { entry.value.count } else { 0 }
-  })
-}
-
-// Whether the servers have nothing left to tell each other.
-pub fn Cluster.servers_agree(self) -> Bool {
-  claim result == is_accounted_for(self)
-
-  proof tally.reached_when_edges_handed_over(@nodes)
-  counted = @counted()
-  @nodes[..@servers].all(server => {
-    is_done = if server.tier == :root { server.slots.is_empty() } else { server.has_handed_over() }
-    is_done and server.shown == counted
-  })
-}
-
-// Each tap is either counted or still on a phone, and every server displays the count. Nothing is
-// left of the exchanges between edges and roots.
-pub spec fn is_accounted_for(cluster: Cluster) -> Bool {
-  counted = reached(:root, cluster.nodes)
-  counted == reached(:edge, cluster.nodes) and every node in cluster.nodes {
-    match node.tier {
-      :root => node.shown == counted and node.slots.is_empty()
-      :edge => node.shown == counted and node.held == 0 and node.tokens.is_empty()
-      :phone => true
-    }
-  }
 }

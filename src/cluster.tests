@@ -1,5 +1,6 @@
 import random
 import ./progress
+import ./totals
 
 // Two of each, so that steps often meet: roots 0 and 1, edges 2 and 3, and phones 4 and 5.
 const node_count = 6
@@ -55,7 +56,8 @@ fn Trial.say_goodbye(edit self, id: Id) {
 }
 
 fn Trial.expire(edit self, edge: Id, phone: Id) {
-  if @cluster.is_slot_filled(edge, phone) or @cluster.may_slot_be_filled(edge, phone) { return }
+  if @cluster.nodes[phone].has_filled_slot_at(@cluster.nodes[edge]) { return }
+  if @cluster.may_slot_be_filled(edge, phone) { return }
   @cluster.expire(edge, phone)
 }
 
@@ -109,7 +111,7 @@ test "whatever the network does, each tap ends up at one root and nothing is lef
   taps = trial.audit.taps
   at_roots = trial.audit.at_node[0] + trial.audit.at_node[1]
   expect at_roots.sorted() == List.filled_by(taps, tap => tap)
-  expect trial.cluster.made == taps and trial.cluster.counted() == taps
+  expect trial.cluster.made == taps and totals.counted(trial.cluster) == taps
   for node in trial.cluster.nodes {
     expect node.shown == taps and node.tokens.is_empty() and node.edges_used.is_empty()
     expect node.slots.is_empty() or (trial.is_hasty and node.tier == :edge)
@@ -185,6 +187,7 @@ test "a token's taps are its sender's until its server takes them" (seed: u32) {
       if server < 2 { at_edges += taps.size } else { on_phones += taps.size }
     }
 
-    expect trial.cluster.at_edges() == at_edges and trial.cluster.on_phones() == on_phones
+    expect totals.at_edges(trial.cluster) == at_edges
+      and totals.on_phones(trial.cluster) == on_phones
   }
 }

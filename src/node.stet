@@ -96,6 +96,14 @@ pub fn Node.has_handed_over(self) -> Bool { @held == 0 and @tokens.is_empty() }
 // Whether a phone has nothing more to do with any edge.
 pub fn Node.may_leave(self) -> Bool { @has_handed_over() and @edges_used.is_empty() }
 
+// Whether this is the very slot that the node has open for the sender.
+pub fn Node.has_open_slot(self, sender: Id, slot: Slot) -> Bool { @slots.get(sender) == slot }
+
+// Whether the node has a token for the slot that this server has open for it.
+pub fn Node.has_filled_slot_at(self, server: Node) -> Bool {
+  @tokens.get(server.id) is some(token) and server.has_open_slot(@id, token.slot)
+}
+
 // Returns the reply, if there is one.
 pub fn Node.receive(edit self, from: Id, body: Body) -> Body? {
   // An offer always gets a slot: the one that's open for its sender, or else a new one.
@@ -241,7 +249,7 @@ fn Node.open_slot(edit self, sender: Id, round: Count) -> Slot {
 
 // Returns false if that slot wasn't open.
 fn Node.close_slot(edit self, sender: Id, slot: Slot) -> Bool {
-  if @slots.get(sender) != slot { return false }
+  if not @has_open_slot(sender, slot) { return false }
   _ = @slots.swap_remove(sender)
   true
 }

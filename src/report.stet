@@ -3,6 +3,7 @@ import unicode
 import ./event { Event }
 import ./node { Node, Tier }
 import ./simulation { Simulation }
+import ./totals
 
 // When the timeline reaches this many rows, every other one is dropped. It has to be even.
 const full_timeline = 20
@@ -29,7 +30,7 @@ fn Sample.of(simulation: Simulation) -> Sample {
     tick: simulation.now,
     watching: simulation.watching(),
     made: simulation.cluster.made,
-    counted: simulation.cluster.counted(),
+    counted: totals.counted(simulation.cluster),
     root_shows: highest_display(nodes, :root),
     edge_shows: highest_display(nodes, :edge),
     phone_shows: highest_display(nodes, :phone),
@@ -96,10 +97,10 @@ pub fn Report.record(edit self, simulation: Simulation, events: [Event]) {
 
 pub fn Report.text(self, simulation: Simulation) -> Text {
   nodes = simulation.cluster.nodes
-  totals: List<Figure> = [
+  taps: List<Figure> = [
     ("taps made", simulation.cluster.made),
-    ("counted at the roots", simulation.cluster.counted()),
-    ("stranded on vanished phones", simulation.cluster.on_phones()),
+    ("counted at the roots", totals.counted(simulation.cluster)),
+    ("stranded on vanished phones", totals.on_phones(simulation.cluster)),
   ]
 
   displays: List<Figure> =
@@ -124,7 +125,7 @@ pub fn Report.text(self, simulation: Simulation) -> Text {
 
   [
     @timeline_text(Sample.of(simulation)),
-    section("Totals", totals),
+    section("Totals", taps),
     section("Displays", displays),
     section("Leftover bookkeeping", bookkeeping),
     section("Traffic and faults", faults),

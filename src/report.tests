@@ -53,7 +53,7 @@ fn Witness.expect_sections(self, output: Str, simulation: Simulation) {
   expect printed.section(output, "Totals") == [
     ("taps made", @events.count(event => event is :tapped(_))),
     ("counted at the roots", roots.sum(root => root.held)),
-    ("stranded on vanished phones", simulation.cluster.on_phones()),
+    ("stranded on vanished phones", totals.on_phones(simulation.cluster)),
   ]
 
   displays: List<Figure> = roots.map(root => ("root {root.id}", root.shown))

@@ -2,11 +2,12 @@
 // wrong. Once the last tap is made the faults stop, and the run goes on until nothing more can
 // move.
 import random
-import ./cluster { Cluster, has_sent, is_accounted_for }
+import ./cluster { Cluster, has_sent }
 import ./event { Event }
 import ./network { Conditions, Network, Percent, happens }
 import ./node { Id }
 import ./settings { Settings }
+import ./totals { is_accounted_for }
 
 const tap_chance: Percent = 50  // for each viewer and tick
 const longest_downtime = 20  // ticks
@@ -60,7 +61,10 @@ pub fn Simulation.watching(self) -> Size { @viewers.size }
 
 pub fn Simulation.is_over(self) -> Bool {
   // A run only ends when its totals add up, and no late message can change them.
-  claim if result { @cluster.counted() + @cluster.on_phones() == @cluster.made }
+  claim if result {
+    totals.counted(@cluster) + totals.on_phones(@cluster) == @cluster.made
+  }
+
   claim if result { is_accounted_for(@cluster) and @cluster.wire.is_empty() }
 
   @is_settled() and @cluster.wire.is_empty()
@@ -99,7 +103,7 @@ pub fn Simulation.step(edit self) -> List<Event> {
 
 // Whether the viewers have gone, and the servers have nothing left to tell each other.
 fn Simulation.is_settled(self) -> Bool {
-  not @is_live and @viewers.is_empty() and @cluster.servers_agree()
+  not @is_live and @viewers.is_empty() and totals.servers_agree(@cluster)
 }
 
 fn Simulation.admit_viewers(edit self, edit events: List<Event>) {

@@ -19,7 +19,7 @@ fn play(settings: Settings) -> (Cluster, List<Event>) {
 }
 
 fn expect_servers_show(cluster: Cluster, total: Int) {
-  expect cluster.counted() == total
+  expect totals.counted(cluster) == total
   expect cluster.nodes.all(node => node.tier == :phone or node.shown == total)
 }
 
@@ -102,7 +102,7 @@ test "when phones vanish, the count has exactly the tokens that reached an edge"
 
   handed_over = arrived.values().sum()
   expect_servers_show(cluster, handed_over)
-  expect cluster.on_phones() == 60 - handed_over
+  expect totals.on_phones(cluster) == 60 - handed_over
   for node in cluster.nodes {
     expect node.tier == :root or node.has_handed_over() or events.has(:vanished(node.id))
   }

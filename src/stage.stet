@@ -4,6 +4,7 @@ import ./cluster { Cluster, PacketId, changes_only, peer_tier }
 import ./node { Id, Message, Tier, is_expiry_of }
 import ./script { Cast, Step }
 import ./tally { reached }
+import ./totals
 
 pub type Presence = running | down | left
 
@@ -133,9 +134,9 @@ pub fn Stage.summary(self) -> Summary {
 
   Summary {
     made: @cluster.made,
-    on_phones: @cluster.on_phones(),
-    at_edges: @cluster.at_edges(),
-    counted: @cluster.counted(),
+    on_phones: totals.on_phones(@cluster),
+    at_edges: totals.at_edges(@cluster),
+    counted: totals.counted(@cluster),
     slots: @cluster.nodes.sum(node => node.slots.size),
     tokens: @cluster.nodes.sum(node => node.tokens.size),
     on_wire: @cluster.wire.size,
@@ -216,10 +217,11 @@ fn Stage.leave(edit self, phone: Int) {
 fn Stage.expire(edit self, server: Int, sender: Int) {
   edge = @running(@in_tier(server, :edge))
   phone = @in_tier(sender, :phone)
-  if not @cluster.nodes[edge].slots.has(phone) { fail Refusal.no_slot(edge, phone) }
+  nodes = @cluster.nodes
+  if not nodes[edge].slots.has(phone) { fail Refusal.no_slot(edge, phone) }
 
   // Either would lose the phone's taps. That goes for one that's down too, since it may restart.
-  if @cluster.is_slot_filled(edge, phone) { fail Refusal.slot_filled(edge, phone) }
+  if nodes[phone].has_filled_slot_at(nodes[edge]) { fail Refusal.slot_filled(edge, phone) }
   if @cluster.may_slot_be_filled(edge, phone) { fail Refusal.slot_on_wire(edge, phone) }
 
   @cluster.expire(edge, phone)
