@@ -1,63 +1,93 @@
 // Counts the messages on the wire that can hold up a script's `expire` or `goodbye`, so that
-// neither has to look through the wire. It's kept in lists, since a map would slow the other steps.
-import ./node { Count, Id, Message, Node, Slot }
+// neither has to look through the wire. The stage keeps it and not the cluster, since counting
+// would slow a seeded run.
+import ./clearing { has_no_offer_from }
+import ./cluster { Cluster, PacketId, first_packet, would_fill_slot }
+import ./node { Count, Id, Message }
 
+// The counts are in lists, since maps would slow the other steps.
 pub type Census {
-  pub readonly offers: List<Int>,       // by sender
-  pub readonly slots: List<List<Int>>,  // by server, and then by the slot's number
+  offers: List<Int>,       // by sender
+  slots: List<List<Int>>,  // by server, and then by number as far as the last that it has told of
+  pub readonly first_uncounted: PacketId = first_packet,
+  // The message of each packet so far, or none if that isn't on the wire.
+  counted: ProofOnly<List<Message?>> = proof_only([none]),
 }
-
-pub spec fn is_census_of(census: Census, wire: Map<Int, Message>, nodes: Int) -> Bool {
-  census.offers.size == nodes and census.slots.size == nodes and every id in 0..nodes {
-    census.offers[id] == wire.values().count(sent => is_offer(sent, id)) and every number: Count {
-      (census.slots[id].get(number) else 0)
-        == wire.values().count(sent => is_slot(sent, id, number))
+  // The counts are exactly those of the messages in `counted`.
+  claim @counted.size == @first_uncounted
+  claim every id, offers in @offers { offers == @counted.count(sent => is_offer(sent, id)) }
+  claim every id, slots in @slots {
+    every number: Count {
+      (slots.get(number) else 0) == @counted.count(sent => is_slot(sent, id, number))
     }
   }
+
+spec fn is_offer(sent: Message?, from: Int) -> Bool {
+  sent is some(message) and message.from == from and message.body is :offer(_)
 }
 
-spec fn is_offer(message: Message, from: Int) -> Bool {
-  message.from == from and message.body is :offer(_)
-}
-
-spec fn is_slot(message: Message, from: Int, number: Int) -> Bool {
+spec fn is_slot(sent: Message?, from: Int, number: Int) -> Bool {
+  message = sent else return false
   message.from == from and message.body is :slot(slot) and slot.number == number
 }
 
-// No other slot that's open at the server has this one's number, so the census can go by that.
-spec fn has_own_number(slot: Slot, server: Node, sender: Id) -> Bool {
-  every id, open in server.slots {
-    open.number != slot.number or (id == sender and open == slot)
-  }
+// The census has counted all that's on this cluster's wire, and nothing else.
+pub spec fn is_census_of(census: Census, cluster: Cluster) -> Bool {
+  census.first_uncounted == cluster.next_packet and is_right_so_far(census, cluster)
 }
 
-pub spec fn has_distinct_numbers(server: Node) -> Bool {
-  opaque
-  every sender, slot in server.slots { has_own_number(slot, server, sender) }
-}
-
-pub spec fn is_unambiguous(message: Message, from: Node) -> Bool {
-  opaque
-  if message.body is :slot(slot) { has_own_number(slot, from, message.to) } else { true }
+// The same, except that it may have yet to count the latest packets.
+pub spec fn is_right_so_far(census: Census, cluster: Cluster) -> Bool {
+  census.offers.size == cluster.nodes.size
+    and census.slots.size == cluster.nodes.size
+    and census.first_uncounted <= cluster.next_packet
+    and every packet, sent in census.counted { cluster.wire.get(packet) == sent }
 }
 
 pub fn Census.new(nodes: Size) -> Census {
   Census { offers: List.filled(nodes, 0), slots: List.filled(nodes, List<Int>()) }
 }
 
-// A server's list ends at the last slot that it has told of.
-pub fn Census.slot_messages(self, server: Id, number: Count) -> Int {
-  @slots[server].get(number) else 0
+// Counts the message of the first packet that has yet to be counted.
+pub fn Census.add(edit self, message: Message) {
+  adjust(edit @offers, edit @slots, message, copies: 1)
+  @counted = proof_only(@counted + [some(message)])
+  @first_uncounted += 1
 }
 
-pub fn Census.add(edit self, message: Message, copies: Int) {
+// Stops counting a packet that was delivered or lost.
+pub fn Census.remove(edit self, packet: PacketId, message: Message) {
+  proved require 0 <= packet < @counted.size and @counted[packet] == message
+
+  adjust(edit @offers, edit @slots, message, copies: -1)
+  @counted = proof_only(@counted.with_item_at(packet, none))
+}
+
+fn adjust(edit offers: List<Int>, edit slots: List<List<Int>>, message: Message, copies: Int) {
   match message.body {
-    :offer(_) => @offers[message.from] += copies
+    :offer(_) => offers[message.from] += copies
     :slot(slot) => {
-      edit counts = @slots[message.from]
+      edit counts = slots[message.from]
       counts.grow_to(slot.number + 1, 0)
       counts[slot.number] += copies
     }
     else => {}
   }
+}
+
+pub fn Census.has_offer_from(self, id: Id, cluster: Cluster) -> Bool {
+  require id < cluster.nodes.size
+  proved require is_census_of(self, cluster)
+  claim result == not has_no_offer_from(id, cluster.wire)
+
+  @offers[id] > 0
+}
+
+pub fn Census.may_slot_be_filled(self, edge: Id, phone: Id, cluster: Cluster) -> Bool {
+  require edge < cluster.nodes.size and phone < cluster.nodes.size
+  proved require is_census_of(self, cluster)
+  claim result == would_fill_slot(cluster.wire, cluster.nodes[edge], cluster.nodes[phone])
+
+  slot = cluster.nodes[edge].slots.get(phone) else return false
+  slot.round == cluster.nodes[phone].round and (@slots[edge].get(slot.number) else 0) > 0
 }

@@ -1,9 +1,8 @@
 // All the nodes, and the messages on the wire between them. There's no time or chance here. A
 // caller decides what happens next, in any order that it likes.
-import ./census { Census, has_distinct_numbers, is_census_of, is_unambiguous }
 import ./clearing { has_no_offer_from, strands_no_slot, will_clear_every_slot }
 import ./node { Body, Count, Id, Message, Node, Slot, Tier, is_expiry_of, only_notes }
-import ./promises { are_consistent, is_open, is_true_message }
+import ./promises { are_consistent, has_distinct_numbers, is_open, is_true_message, is_unambiguous }
 import ./tally { knows_no_more_than_roots_hold, reached }
 
 pub type PacketId = Int
@@ -18,21 +17,26 @@ pub type Cluster {
   pub readonly wire: Map<PacketId, Message> = Map(),
   // Packets are numbered in the order that they're sent.
   pub readonly next_packet: PacketId = first_packet,
-  // Only a script asks what's on the wire, and keeping count would slow a seeded run.
-  pub readonly census: Census?,
   // Whether any phone has said goodbye while an offer of its own was on the wire.
   pub readonly had_early_goodbye: ProofOnly<Bool> = proof_only(false),
 }
+  // A node's id gives its tier.
   claim @roots <= @nodes.size and every id, node in @nodes { (node.tier == :root) == (id < @roots) }
   claim @servers <= @nodes.size
     and every id, node in @nodes { (node.tier != :phone) == (id < @servers) }
+  // Each record that a node keeps is true, and so is each message on the wire.
   claim are_consistent(@nodes)
   claim every _, message in @wire { is_true_message(message, @nodes) }
-  // The census says exactly what's on the wire.
-  claim every packet, _ in @wire { packet < @next_packet }
-  claim if @census is some(census) { is_census_of(census, @wire, @nodes.size) }
+  // A server's slots have distinct numbers, so a number is enough to tell which a message means.
   claim every node in @nodes { has_distinct_numbers(node) }
   claim every _, message in @wire { is_unambiguous(message, @nodes[message.from]) }
+  // A packet's number is never used again, and it stays on the wire until it's delivered or lost.
+  claim first_packet <= @next_packet
+  claim every packet, _ in @wire { first_packet <= packet < @next_packet }
+  claim every method { @next_packet >= old @next_packet }
+  claim every method except [deliver, lose] {
+    every packet in 0..old @next_packet { @wire.get(packet) == (old @wire).get(packet) }
+  }
   // Every tap is in exactly one place: held by a node, or in a token that hasn't been taken.
   claim reached(:phone, @nodes) == @made
   claim every method except [tap] { @made == old @made }
@@ -105,7 +109,7 @@ pub spec fn has_sent(messages: [Message], first: PacketId, wire: Map<PacketId, M
   every at, message in messages { wire.get(first + at) == message }
 }
 
-pub fn Cluster.new(roots: Size, edges: Size, phones: Size, keeps_census: Bool = false) -> Cluster {
+pub fn Cluster.new(roots: Size, edges: Size, phones: Size) -> Cluster {
   claim result.roots == roots and result.servers == roots + edges
   claim result.nodes.size == roots + edges + phones and result.made == 0
   claim not result.had_early_goodbye
@@ -121,8 +125,7 @@ pub fn Cluster.new(roots: Size, edges: Size, phones: Size, keeps_census: Bool = 
     }
   })
 
-  census = if keeps_census { Census(nodes.size) } else { none }
-  Cluster { roots, servers: roots + edges, nodes, census }
+  Cluster { roots, servers: roots + edges, nodes }
 }
 
 // The tier of a node's peers.
@@ -144,27 +147,10 @@ pub fn Cluster.tap(edit self, phone: Id, times: Count = 1) {
 
 // Whether a message on the wire would have the phone fill a slot of this edge. An edge only tells
 // of a slot in answer to an offer, so without one the phone can't fill a slot that's gone.
-spec fn would_fill_slot(wire: Map<PacketId, Message>, edge: Node, phone: Node) -> Bool {
+pub spec fn would_fill_slot(wire: Map<PacketId, Message>, edge: Node, phone: Node) -> Bool {
   slot = edge.slots.get(phone.id) else return false
   news = Message { from: edge.id, to: phone.id, body: :slot(slot) }
   slot.round == phone.round and any _, message in wire { message == news }
-}
-
-pub fn Cluster.may_slot_be_filled(self, edge: Id, phone: Id) -> Bool {
-  require edge < @nodes.size and phone < @nodes.size
-  claim result == would_fill_slot(@wire, @nodes[edge], @nodes[phone])
-
-  census = @census else panic("this cluster keeps no census")
-  slot = @nodes[edge].slots.get(phone) else return false
-  slot.round == @nodes[phone].round and census.slot_messages(edge, slot.number) > 0
-}
-
-pub fn Cluster.has_offer_on_wire(self, id: Id) -> Bool {
-  require id < @nodes.size
-  claim result == not has_no_offer_from(id, @wire)
-
-  census = @census else panic("this cluster keeps no census")
-  census.offers[id] > 0
 }
 
 // Has an edge forget a slot that no taps depend on.
@@ -291,6 +277,9 @@ pub fn Cluster.deliver(edit self, packet: PacketId) {
       or (other == old @next_packet and sent.from == asked.to and sent.to == asked.from)
   }
 
+  // Every other packet stays on the wire.
+  claim every other, sent in old @wire { other == packet or @wire.get(other) == sent }
+
   // A root keeps the highest count that has reached it from each other root.
   claim every root, had in old @nodes[asked.to].root_counts {
     told = if root == asked.from and asked.body is :root_count(count) { count } else { 0 }
@@ -352,9 +341,7 @@ pub fn Cluster.lose(edit self, packet: PacketId) -> ignorable Message {
   claim result == old @wire[packet]
   claim every other, message in @wire { other != packet and (old @wire).get(other) == message }
 
-  message = @wire.swap_remove(packet) else panic("the packet isn't on the wire")
-  if edit @census is some(census) { census.add(message, copies: -1) }
-  message
+  @wire.swap_remove(packet) else panic("the packet isn't on the wire")
 }
 
 // Puts a copy of a packet on the wire, and returns the copy's id.
@@ -377,7 +364,6 @@ fn Cluster.send(edit self, message: Message) {
     or not has_no_offer_from(message.from, @wire)
 
   @wire[@next_packet] = message
-  if edit @census is some(census) { census.add(message, copies: 1) }
   @next_packet += 1
 }
 

@@ -1,4 +1,5 @@
 import random
+import ./census { Census }
 import ./progress
 import ./totals
 
@@ -46,8 +47,13 @@ fn Audit.follow(edit self, message: Message, before: Node, after: Node) {
 type Trial {
   // Whether phones say goodbye while their offers are on the wire. That may leave slots at edges.
   is_hasty: Bool,
-  cluster: Cluster = Cluster(2, 2, 2, keeps_census: true),
+  cluster: Cluster = Cluster(2, 2, 2),
+  census: Census = Census(node_count),
   audit: Audit = Audit {},
+}
+
+fn Trial.count_new_packets(edit self) {
+  for packet in @census.first_uncounted..@cluster.next_packet { @census.add(@cluster.wire[packet]) }
 }
 
 fn Trial.say_goodbye(edit self, id: Id) {
@@ -57,14 +63,16 @@ fn Trial.say_goodbye(edit self, id: Id) {
 
 fn Trial.expire(edit self, edge: Id, phone: Id) {
   if @cluster.nodes[phone].has_filled_slot_at(@cluster.nodes[edge]) { return }
-  if @cluster.may_slot_be_filled(edge, phone) { return }
+  if @census.may_slot_be_filled(edge, phone, @cluster) { return }
   @cluster.expire(edge, phone)
 }
 
 fn Trial.deliver(edit self, packet: PacketId) {
   message = @cluster.wire[packet]
   before = copy @cluster.nodes[message.to]
+  @count_new_packets()
   @cluster.deliver(packet)
+  @census.remove(packet, message)
   @audit.follow(message, before, @cluster.nodes[message.to])
 }
 
@@ -79,7 +87,7 @@ fn Trial.take_random_step(edit self, edit rng: random.Rng) {
     }
     (2..=5, _) => @cluster.send_requests(id, peer_of(id, rng.below(2)))
     (6, _) => @cluster.send_reminders(id)
-    (7, some(packet)) => @cluster.lose(packet)
+    (7, some(packet)) => @census.remove(packet, @cluster.lose(packet))
     (8..=9, some(packet)) => _ = @cluster.repeat(packet)
     (10, _) => @say_goodbye(4 + rng.below(2))
     (11, _) => @expire(2 + rng.below(2), 4 + rng.below(2))
@@ -87,6 +95,7 @@ fn Trial.take_random_step(edit self, edit rng: random.Rng) {
     (_, none) => {}
   }
 
+  @count_new_packets()
   for node in @cluster.nodes {
     expect node.held == @audit.at_node[node.id].size
     expect before[node.id].shown <= node.shown <= @audit.taps

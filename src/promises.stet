@@ -1,6 +1,6 @@
 // What each message promises about its two nodes. A promise stays true whatever those nodes do
 // later, which is why a message is safe however late or often it arrives.
-import ./node { Body, Count, Message, Node, Slot, Token }
+import ./node { Body, Count, Id, Message, Node, Slot, Token }
 
 pub spec fn serves(server: Node, sender: Node) -> Bool {
   (server.tier == :edge and sender.tier == :phone)
@@ -74,4 +74,21 @@ pub spec fn keeps_true_records(node: Node, nodes: [Node]) -> Bool {
 
 pub spec fn are_consistent(nodes: [Node]) -> Bool {
   every id, node in nodes { node.id == id and keeps_true_records(node, nodes) }
+}
+
+// No other slot that's open at the server has this one's number.
+spec fn has_own_number(slot: Slot, server: Node, sender: Id) -> Bool {
+  every id, open in server.slots {
+    open.number != slot.number or (id == sender and open == slot)
+  }
+}
+
+pub spec fn has_distinct_numbers(server: Node) -> Bool {
+  opaque
+  every sender, slot in server.slots { has_own_number(slot, server, sender) }
+}
+
+pub spec fn is_unambiguous(message: Message, from: Node) -> Bool {
+  opaque
+  if message.body is :slot(slot) { has_own_number(slot, from, message.to) } else { true }
 }

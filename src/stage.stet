@@ -1,5 +1,6 @@
 // Plays a script's steps on a cluster, without chance or clock. It knows who is down or has left,
 // and refuses a step that couldn't happen.
+import ./census { Census, is_census_of, is_right_so_far }
 import ./cluster { Cluster, PacketId, changes_only, peer_tier }
 import ./node { Id, Message, Tier, is_expiry_of }
 import ./script { Cast, Step }
@@ -11,8 +12,11 @@ pub type Presence = running | down | left
 pub type Stage {
   pub readonly cluster: Cluster,
   pub readonly presence: List<Presence>,  // by id
+  census: Census,
 }
   claim @presence.size == @cluster.nodes.size
+  // The census says exactly what's on the wire.
+  claim is_census_of(@census, @cluster)
   // The cluster's claims about clearing slots rely on this, and its others hold for any caller.
   claim not @cluster.had_early_goodbye
   // A phone that has left has taken no taps with it, and no server has a slot for it.
@@ -76,8 +80,9 @@ pub type Refusal =
   | slot_on_wire(edge: Id, phone: Id)
 
 pub fn Stage.new(cast: Cast) -> Stage {
-  cluster = Cluster(cast.roots, cast.edges, cast.phones, keeps_census: true)
-  Stage { presence: List.filled(cluster.nodes.size, Presence.running), cluster }
+  cluster = Cluster(cast.roots, cast.edges, cast.phones)
+  nodes = cluster.nodes.size
+  Stage { cluster, presence: List.filled(nodes, Presence.running), census: Census(nodes) }
 }
 
 pub fn Stage.play(edit self, step: Step) -> List<Notice> {
@@ -107,25 +112,24 @@ pub fn Stage.play(edit self, step: Step) -> List<Notice> {
     }
   }
 
-  first = @cluster.next_packet
   match step {
     :tap(phone, times) => @cluster.tap(@running_phone(phone), times)
-    :timer(sender, server) => @fire_timer(sender, server)
-    :root_timer(root) => @fire_root_timer(root)
+    :timer(sender, server) => return @fire_timer(sender, server)
+    :root_timer(root) => return @fire_root_timer(root)
     :deliver(packet) => return @deliver(@on_wire(packet))
-    :lose(packet) => @cluster.lose(@on_wire(packet))
-    :repeat(packet) => _ = @cluster.repeat(@on_wire(packet))
+    :lose(packet) => @lose(@on_wire(packet))
+    :repeat(packet) => return @repeat(@on_wire(packet))
     :flush => return @flush()
     :crash(node) => @crash(node)
     :restart(node) => @restart(node)
-    :goodbye(phone) => @say_goodbye(phone)
+    :goodbye(phone) => return @say_goodbye(phone)
     :leave(phone) => @leave(phone)
     :expire(edge, phone) => @expire(edge, phone)
     :show_node(node) => return [:node(@existing(node))]
     :show_summary => return [:summary(@summary())]
   }
 
-  @sent_since(first)
+  []
 }
 
 pub fn Stage.summary(self) -> Summary {
@@ -143,34 +147,47 @@ pub fn Stage.summary(self) -> Summary {
   }
 }
 
-fn Stage.fire_timer(edit self, sender: Int, server: Int) {
+fn Stage.fire_timer(edit self, sender: Int, server: Int) -> List<Notice> {
   id = @running(sender)
   tier = @cluster.nodes[id].tier
   if tier == :root { fail Refusal.root_with_server(id) }
   peer = @in_tier(server, peer_tier(tier))
   @cluster.send_reminders(id, :by_receiver)
   @cluster.send_requests(id, peer)
+  note_new_packets(edit @census, @cluster)
 }
 
-fn Stage.fire_root_timer(edit self, root: Int) {
+fn Stage.fire_root_timer(edit self, root: Int) -> List<Notice> {
   id = @running(root)
   if @cluster.nodes[id].tier != :root { fail Refusal.no_server(id) }
   @cluster.send_reminders(id, :by_receiver)
   for peer in 0..@cluster.roots {
     if peer != id { @cluster.send_requests(id, peer) }
   }
+
+  note_new_packets(edit @census, @cluster)
 }
 
 fn Stage.deliver(edit self, packet: PacketId) -> List<Notice> {
   message = @cluster.wire[packet]
   if @presence[message.to] != :running {
-    @cluster.lose(packet)
+    @lose(packet)
     return [:dropped(packet, message)]
   }
 
-  first = @cluster.next_packet
   @cluster.deliver(packet)
-  @sent_since(first)
+  @census.remove(packet, message)
+  note_new_packets(edit @census, @cluster)
+}
+
+fn Stage.lose(edit self, packet: PacketId) {
+  message = @cluster.lose(packet)
+  @census.remove(packet, message)
+}
+
+fn Stage.repeat(edit self, packet: PacketId) -> List<Notice> {
+  _ = @cluster.repeat(packet)
+  note_new_packets(edit @census, @cluster)
 }
 
 fn Stage.flush(edit self) -> List<Notice> {
@@ -199,13 +216,14 @@ fn Stage.restart(edit self, node: Int) {
   @presence[id] = :running
 }
 
-fn Stage.say_goodbye(edit self, phone: Int) {
+fn Stage.say_goodbye(edit self, phone: Int) -> List<Notice> {
   id = @finished_phone(phone)
 
   // A phone can't see the wire. This stands in for its wait until no offer can still arrive.
-  if @cluster.has_offer_on_wire(id) { fail Refusal.offer_on_wire(id) }
+  if @census.has_offer_from(id, @cluster) { fail Refusal.offer_on_wire(id) }
 
   @cluster.send_goodbyes(id, :by_receiver)
+  note_new_packets(edit @census, @cluster)
 }
 
 fn Stage.leave(edit self, phone: Int) {
@@ -222,15 +240,28 @@ fn Stage.expire(edit self, server: Int, sender: Int) {
 
   // Either would lose the phone's taps. That goes for one that's down too, since it may restart.
   if nodes[phone].has_filled_slot_at(nodes[edge]) { fail Refusal.slot_filled(edge, phone) }
-  if @cluster.may_slot_be_filled(edge, phone) { fail Refusal.slot_on_wire(edge, phone) }
+  if @census.may_slot_be_filled(edge, phone, @cluster) { fail Refusal.slot_on_wire(edge, phone) }
 
   @cluster.expire(edge, phone)
 }
 
-fn Stage.sent_since(self, first: PacketId) -> List<Notice> {
-  List.filled_by(@cluster.next_packet - first, at => {
-    Notice.sent(first + at, @cluster.wire[first + at])
-  })
+// Counts the packets that have just been sent, and returns a notice of each.
+fn note_new_packets(edit census: Census, cluster: Cluster) -> List<Notice> {
+  proved require is_right_so_far(census, cluster)
+  claim is_census_of(census, cluster)
+
+  first = census.first_uncounted
+  var notices = List<Notice>()
+  notices.reserve(cluster.next_packet - first)
+  for packet in first..cluster.next_packet {
+    invariant is_right_so_far(census, cluster) and census.first_uncounted == packet
+
+    message = cluster.wire[packet]
+    census.add(message)
+    notices.push(:sent(packet, message))
+  }
+
+  notices
 }
 
 // Each of the rest checks a number from the script, and returns it if it's fit for the step.
