@@ -89,5 +89,12 @@ pub fn Census.may_slot_be_filled(self, edge: Id, phone: Id, cluster: Cluster) ->
   claim result == would_fill_slot(cluster.wire, cluster.nodes[edge], cluster.nodes[phone])
 
   slot = cluster.nodes[edge].slots.get(phone) else return false
+
+  // A message from this edge with the slot's number can only be telling this phone of this slot.
+  spec news = Message { from: edge, to: phone, body: :slot(slot) }
+  prove every _, message in cluster.wire {
+    if is_slot(message, edge, slot.number) { message == news }
+  }
+
   slot.round == cluster.nodes[phone].round and (@slots[edge].get(slot.number) else 0) > 0
 }

@@ -1,6 +1,7 @@
 // All the nodes, and the messages on the wire between them. There's no time or chance here. A
 // caller decides what happens next, in any order that it likes.
 import ./clearing { has_no_offer_from, strands_no_slot, will_clear_every_slot }
+import ./delivery
 import ./node { Body, Count, Id, Message, Node, Slot, Tier, is_expiry_of, only_notes }
 import ./promises { are_consistent, has_distinct_numbers, is_open, is_true_message, is_unambiguous }
 import ./tally { knows_no_more_than_roots_hold, reached }
@@ -34,7 +35,7 @@ pub type Cluster {
   claim first_packet <= @next_packet
   claim every packet, _ in @wire { first_packet <= packet < @next_packet }
   claim every method { @next_packet >= old @next_packet }
-  claim every method except [deliver, lose] {
+  claim every method except [deliver, lose, take_off_wire] {
     every packet in 0..old @next_packet { @wire.get(packet) == (old @wire).get(packet) }
   }
   // Every tap is in exactly one place: held by a node, or in a token that hasn't been taken.
@@ -78,7 +79,7 @@ pub type Cluster {
 
 // A token stays as it is for as long as its slot is open. Its slot closes only in a step that adds
 // the token's count to what the server holds.
-spec fn forgets_only_what_was_taken(before: [Node], after: [Node]) -> Bool {
+pub spec fn forgets_only_what_was_taken(before: [Node], after: [Node]) -> Bool {
   before.size == after.size and every id, sender in before {
     every server, token in sender.tokens {
       if server < before.size and is_open(token.slot, before[server], sender) {
@@ -250,7 +251,7 @@ pub fn Cluster.send_goodbyes(edit self, id: Id, order: Order = :as_kept) {
 }
 
 // Only claims call this, since they can't call a method that edits its node.
-fn after_receiving(take node: Node, message: Message) -> (Node, Body?) {
+pub fn after_receiving(take node: Node, message: Message) -> (Node, Body?) {
   reply = node.receive(message.from, message.body)
   (node, reply)
 }
@@ -289,57 +290,27 @@ pub fn Cluster.deliver(edit self, packet: PacketId) {
   // A sender may be gone before it's asked again, so its first answer lets the server close a slot.
   claim if asked.body is :slot(slot) { answered.1 is some(body) and closes(body, slot) }
 
-  spec wire_before = @wire
-  message = @lose(packet)
-  spec before = @nodes
+  message = @take_off_wire(packet)
   reply = @nodes[message.to].receive(message.from, message.body)
-  prove reply == answered.1
-
-  // Each slot at an edge will still be cleared.
-  prove clearing.keeps_track(message, before[message.to], @nodes[message.to])
-  proof if not @had_early_goodbye {
-    clearing.holds_after_delivery(packet, wire_before, @wire, before, @nodes)
-  }
-
-  // The step keeps every promise, and can only move taps up a tier.
-  prove are_consistent(@nodes) by { cases message.body }
-  prove tally.only_deals_with(message.from, before[message.to], @nodes[message.to])
-  prove tally.is_fair_exchange(before[message.to], @nodes[message.to], before[message.from])
-  spec received = tally.untaken(before[message.from], before[message.to])
-    - tally.untaken(before[message.from], @nodes[message.to])
-  prove received == 0
-    or (received > 0 and promises.serves(before[message.to], before[message.from]))
-  prove if message.body is :token(_) {
-    @nodes[message.to].shown == before[message.to].shown + received
-  }
-
-  proof tally.reached_after_step(:phone, before, @nodes, message.to, message.from)
-  proof tally.reached_after_step(:edge, before, @nodes, message.to, message.from)
-  proof tally.reached_after_step(:root, before, @nodes, message.to, message.from)
-  prove every tier: Tier { reached(tier, before) <= reached(tier, @nodes) }
-
-  // A token's count is new to the tier of the server that takes it.
-  spec own_tier = @nodes[message.to].tier
-  prove if message.body is :token(_) {
-    @nodes[message.to].shown - before[message.to].shown
-      == reached(own_tier, @nodes) - reached(own_tier, before)
-  }
-
-  // A total that the node has heard, plus what it holds, has reached its tier.
-  proof tally.reached_is_ordered(@nodes)
-  proof tally.reached_covers_held(@nodes, message.to)
-  proof tally.reached_roots(@nodes, @roots)
-  proof if message.to < @roots { tally.root_counts_are_bounded(@nodes[..@roots], message.to) }
-  prove @nodes[message.to].shown <= reached(own_tier, @nodes) by { cases message.body }
-
+  proof delivery.keeps_claims(old self, packet, reply, @nodes, @wire)
   if reply is some(body) { @send(Message { from: message.to, to: message.from, body }) }
 }
 
-// Takes a packet off the wire, and returns its message.
+// Drops a packet that will never arrive, and returns its message.
 pub fn Cluster.lose(edit self, packet: PacketId) -> ignorable Message {
   require @wire.has(packet)
   claim result == old @wire[packet]
   claim every other, message in @wire { other != packet and (old @wire).get(other) == message }
+
+  @take_off_wire(packet)
+}
+
+fn Cluster.take_off_wire(edit self, packet: PacketId) -> Message {
+  require @wire.has(packet)
+  claim result == old @wire[packet]
+  claim every other: PacketId {
+    @wire.get(other) == if other == packet { none } else { (old @wire).get(other) }
+  }
 
   @wire.swap_remove(packet) else panic("the packet isn't on the wire")
 }
