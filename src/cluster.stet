@@ -42,8 +42,10 @@ pub type Cluster {
   claim reached(:phone, @nodes) == @made
   claim every method except [tap] { @made == old @made }
   // Only a tap, a slot's expiry or a message changes a node, so none can act on what it hasn't been
-  // told. Sending requests only makes it note where they went.
-  claim every method except [tap, expire, deliver, send_requests] { identical(@nodes, old @nodes) }
+  // told. Its timer only makes it note where its requests went.
+  claim every method except [tap, expire, deliver, fire_timer, send_requests] {
+    identical(@nodes, old @nodes)
+  }
   // A phone is sent nothing but answers. `deliver` sends one at most, `repeat` is the network's
   // doing, and the private `send` is covered wherever it's called.
   claim every method except [deliver, repeat, send] {
@@ -169,18 +171,42 @@ pub fn Cluster.expire(edit self, edge: Id, phone: Id) {
   @nodes[edge].expire(phone)
 }
 
+// When a node's timer fires, it sends its reminders and then its requests. A phone's or an edge's
+// requests go to its server. A root has no server, and its requests go to every other root.
+pub fn Cluster.fire_timer(edit self, id: Id, server: Id?, order: Order = :as_kept) {
+  require id < @nodes.size and (server is none) == (@nodes[id].tier == :root)
+  spec sender = old @nodes[id]
+  spec first = old @next_packet
+  claim has_sent(in_order(sender.reminders(), order), first, @wire)
+  claim if server is some(peer) {
+    has_sent(sender.requests(peer), first + sender.reminders().size, @wire)
+  }
+
+  claim changes_only(id, old @nodes, @nodes)
+  claim if server is some(peer) {
+    only_notes(peer, sender, @nodes[id])
+  } else {
+    identical(@nodes[id], sender)
+  }
+
+  @send_reminders(id, order)
+  if server is some(peer) {
+    @send_requests(id, peer)
+  } else {
+    for root in 0..@roots {
+      if root != id { @send_requests(id, root) }
+    }
+  }
+}
+
 pub fn Cluster.send_requests(edit self, id: Id, peer: Id) {
   require id < @nodes.size and peer < @nodes.size and id != peer
   require @nodes[peer].tier == peer_tier(@nodes[id].tier)
   claim has_sent(old @nodes[id].requests(peer), old @next_packet, @wire)
   claim only_notes(peer, old @nodes[id], @nodes[id])
+  claim @nodes[id].tier == :phone or identical(@nodes[id], old @nodes[id])
   claim changes_only(id, old @nodes, @nodes)
-
-  // What was sent before stays on the wire.
   claim @next_packet == old @next_packet + old @nodes[id].requests(peer).size
-  claim every packet, message in old @wire {
-    packet >= old @next_packet or @wire.get(packet) == message
-  }
 
   requests = @nodes[id].requests(peer)
   @nodes[id].prepare_requests(peer)
@@ -235,12 +261,7 @@ pub fn Cluster.send_goodbyes(edit self, id: Id, order: Order = :as_kept) {
   require id < @nodes.size
   claim has_sent(in_order(old @nodes[id].goodbyes(), order), old @next_packet, @wire)
   claim @had_early_goodbye == (old @had_early_goodbye or not has_no_offer_from(id, old @wire))
-
-  // What was sent before stays on the wire.
   claim @next_packet == old @next_packet + old @nodes[id].goodbyes().size
-  claim every packet, message in old @wire {
-    packet >= old @next_packet or @wire.get(packet) == message
-  }
 
   @had_early_goodbye = proof_only(@had_early_goodbye or not has_no_offer_from(id, @wire))
   for message in in_order(@nodes[id].goodbyes(), order) {

@@ -83,7 +83,7 @@ test "the trace shows a handover step by step, and doesn't change the run" with 
       "edge 1 -> phone 2: slot 0 is open for round 0",
       "phone 2 -> edge 1: token of 1 for slot 0",
       "edge 1 -> phone 2: slot 0 was taken",
-      // Reminders follow a fixed timer, which here fired before the confirmation came.
+      // A timer keeps to its period, and here it fired before the confirmation came.
       "phone 2 -> edge 1: token of 1 for slot 0",
       "edge 1 -> phone 2: slot 0 was taken",
       "phone 2 -> edge 1: goodbye in round 1",

@@ -12,8 +12,7 @@ pub data Cast { roots: TierSize, edges: TierSize, phones: TierSize }
 // Any later step. Its numbers needn't name a node or a message that exists.
 pub type Step =
   | tap(phone: Int, times: Taps)
-  | timer(sender: Int, server: Int)
-  | root_timer(root: Int)
+  | timer(node: Int, server: Int?)
   | deliver(PacketId)
   | lose(PacketId)
   | repeat(PacketId)
@@ -63,7 +62,7 @@ pub fn parse_step(words: [Str]) -> Step {
   match words {
     ["tap", phone, times] => :tap(number(phone), taps(times))
     ["timer", sender, server] => :timer(number(sender), number(server))
-    ["timer", root] => :root_timer(number(root))
+    ["timer", root] => :timer(number(root), none)
     ["deliver", packet] => :deliver(number(packet))
     ["lose", packet] => :lose(number(packet))
     ["repeat", packet] => :repeat(number(packet))

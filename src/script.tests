@@ -36,7 +36,7 @@ test step_in {
   "tap 3 1"        => :tap(3, 1)
   "tap 03 1000000" => :tap(3, 1_000_000)
   "timer 3 1"      => :timer(3, 1)
-  "timer 0"        => :root_timer(0)
+  "timer 0"        => :timer(0, none)
   "deliver 7"      => :deliver(7)
   "lose 7"         => :lose(7)
   "repeat 7"       => :repeat(7)

@@ -11,13 +11,13 @@ import ./totals { is_accounted_for }
 
 const tap_chance: Percent = 50  // for each viewer and tick
 const longest_downtime = 20  // ticks
-const patience = 3  // how many unanswered reminders it takes for a node to give up on its server
+const patience = 3  // how many periods of silence it takes for a node to give up on its server
 
 // The machine that a node runs on. A restart loses all of this, and the count doesn't rely on it.
 type Host {
   peer: Id,         // the server that a phone or an edge is using
   last_heard: Int,  // from that server
-  next_reminder: Int,
+  timer_due: Int,   // the tick in which its timer next fires
   down_until: Int? = none,
 }
 
@@ -82,7 +82,10 @@ pub fn Simulation.step(edit self) -> List<Event> {
   // Settled servers keep quiet, so that the wire can empty. A late message may wake them again.
   is_quiet = @is_settled()
   for id in 0..@cluster.servers {
-    if @wake(id, edit events) and not is_quiet { @run_host(id, edit events) }
+    if @wake(id, edit events) and not is_quiet {
+      @run_timer(id, edit events)
+      @maybe_crash(id, edit events)
+    }
   }
 
   @network.dispatch(edit @cluster, @now, edit events)
@@ -136,6 +139,12 @@ fn Simulation.run_viewer(edit self, edit viewer: Viewer, edit events: List<Event
     viewer.lingered > @settings.linger and @cluster.nodes[viewer.id].may_leave()
   }
 
+  // Once a phone has outwaited its offers, it says its goodbyes whenever its timer fires.
+  claim if Simulation.fire_timer called and viewer.lingered > @network.longest_transit() {
+    goodbyes = @cluster.nodes[viewer.id].goodbyes()
+    has_sent(goodbyes, @cluster.next_packet - goodbyes.size, @cluster.wire)
+  }
+
   if not @wake(viewer.id, edit events) { return true }
   if viewer.taps_left > 0 and happens(edit @rng, tap_chance) {
     viewer.taps_left -= 1
@@ -154,9 +163,14 @@ fn Simulation.run_viewer(edit self, edit viewer: Viewer, edit events: List<Event
     return false
   }
 
+  has_fired = @run_timer(viewer.id, edit events)
+
   // A phone makes no offers while it lingers, so by then none is left to arrive after a goodbye.
-  says_goodbye = viewer.lingered > @network.longest_transit()
-  @run_host(viewer.id, edit events, says_goodbye)
+  if has_fired and viewer.lingered > @network.longest_transit() {
+    @cluster.send_goodbyes(viewer.id)
+  }
+
+  @maybe_crash(viewer.id, edit events)
   true
 }
 
@@ -169,7 +183,7 @@ fn Simulation.add_host(edit self) -> Id {
 fn Simulation.boot(edit self, id: Id) -> Host {
   @network.connect(id)
   (first, count) = @peers_of(id)
-  Host { peer: first + @rng.below(count), last_heard: @now, next_reminder: @now }
+  Host { peer: first + @rng.below(count), last_heard: @now, timer_due: @now }
 }
 
 // The first id and the number of the servers that a node may use.
@@ -181,8 +195,8 @@ fn Simulation.peers_of(self, id: Id) -> (Id, Size) {
   }
 }
 
-// Just over a round trip.
-fn Simulation.reminder_interval(self) -> Int { 2 * Int(@settings.delay) + 1 }
+// The ticks from one firing of a node's timer to the next, which is just over a round trip.
+fn Simulation.period(self) -> Int { 2 * Int(@settings.delay) + 1 }
 
 // Restarts a node whose downtime is over. Returns false if it's still down.
 fn Simulation.wake(edit self, id: Id, edit events: List<Event>) -> Bool {
@@ -197,11 +211,29 @@ fn Simulation.wake(edit self, id: Id, edit events: List<Event>) -> Bool {
   true
 }
 
-fn Simulation.run_host(edit self, id: Id, edit events: List<Event>, says_goodbye: Bool = false) {
+// Fires a node's timer if it's due, as it is at once after a switch. Returns whether it fired.
+fn Simulation.run_timer(edit self, id: Id, edit events: List<Event>) -> ignorable Bool {
   if @wants_to_switch(id) { @switch_server(id, edit events) }
-  if @now >= @hosts[id].next_reminder { @send_messages(id, says_goodbye) }
+  if @now < @hosts[id].timer_due { return false }
+  @fire_timer(id)
+  true
+}
 
-  // A crash comes at the worst time: this tick's changes are saved, and its messages aren't sent.
+fn Simulation.fire_timer(edit self, id: Id) {
+  spec sender = old @cluster.nodes[id]
+  spec first = old @cluster.next_packet
+  claim has_sent(sender.reminders(), first, @cluster.wire)
+  claim if sender.tier != :root {
+    has_sent(sender.requests(@hosts[id].peer), first + sender.reminders().size, @cluster.wire)
+  }
+
+  @hosts[id].timer_due = @now + @period()
+  server = if @cluster.nodes[id].tier == :root { none } else { @hosts[id].peer }
+  @cluster.fire_timer(id, server)
+}
+
+// A crash comes at the worst time: this tick's changes are saved, and its messages aren't sent.
+fn Simulation.maybe_crash(edit self, id: Id, edit events: List<Event>) {
   if @is_live and happens(edit @rng, @settings.restart) {
     @hosts[id].down_until = @now + @rng.between(1, longest_downtime)
     @network.disconnect(id)
@@ -212,39 +244,13 @@ fn Simulation.run_host(edit self, id: Id, edit events: List<Event>, says_goodbye
 // A node leaves a server that has gone silent, and a load balancer may move it at any time.
 fn Simulation.wants_to_switch(edit self, id: Id) -> Bool {
   if @cluster.nodes[id].tier == :root or @peers_of(id).1 == 1 { return false }
-  is_silent = @now - @hosts[id].last_heard > patience * @reminder_interval()
+  is_silent = @now - @hosts[id].last_heard > patience * @period()
   is_silent or (@is_live and happens(edit @rng, @settings.switch))
 }
 
 fn Simulation.switch_server(edit self, id: Id, edit events: List<Event>) {
   (first, count) = @peers_of(id)
   server = first + (@hosts[id].peer - first + @rng.between(1, count - 1)) % count
-  @hosts[id] = Host { peer: server, last_heard: @now, next_reminder: @now }
+  @hosts[id] = Host { peer: server, last_heard: @now, timer_due: @now }
   events.push(:switched(id, server))
-}
-
-// Fires a node's timer.
-fn Simulation.send_messages(edit self, id: Id, says_goodbye: Bool) {
-  spec sender = old @cluster.nodes[id]
-  spec first = old @cluster.next_packet
-  claim has_sent(sender.reminders(), first, @cluster.wire)
-  claim if sender.tier != :root {
-    has_sent(sender.requests(@hosts[id].peer), first + sender.reminders().size, @cluster.wire)
-  }
-
-  claim if sender.tier == :phone and says_goodbye {
-    goodbyes = @cluster.nodes[id].goodbyes()
-    has_sent(goodbyes, @cluster.next_packet - goodbyes.size, @cluster.wire)
-  }
-
-  @hosts[id].next_reminder = @now + @reminder_interval()
-  @cluster.send_reminders(id)
-  if @cluster.nodes[id].tier == :root {
-    for root in 0..@cluster.roots {
-      if root != id { @cluster.send_requests(id, root) }
-    }
-  } else {
-    @cluster.send_requests(id, @hosts[id].peer)
-    if says_goodbye { @cluster.send_goodbyes(id) }
-  }
 }

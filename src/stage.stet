@@ -114,8 +114,7 @@ pub fn Stage.play(edit self, step: Step) -> List<Notice> {
 
   match step {
     :tap(phone, times) => @cluster.tap(@running_phone(phone), times)
-    :timer(sender, server) => return @fire_timer(sender, server)
-    :root_timer(root) => return @fire_root_timer(root)
+    :timer(node, server) => return @fire_timer(node, server)
     :deliver(packet) => return @deliver(@on_wire(packet))
     :lose(packet) => @lose(@on_wire(packet))
     :repeat(packet) => return @repeat(@on_wire(packet))
@@ -147,24 +146,9 @@ pub fn Stage.summary(self) -> Summary {
   }
 }
 
-fn Stage.fire_timer(edit self, sender: Int, server: Int) -> List<Notice> {
-  id = @running(sender)
-  tier = @cluster.nodes[id].tier
-  if tier == :root { fail Refusal.root_with_server(id) }
-  peer = @in_tier(server, peer_tier(tier))
-  @cluster.send_reminders(id, :by_receiver)
-  @cluster.send_requests(id, peer)
-  note_new_packets(edit @census, @cluster)
-}
-
-fn Stage.fire_root_timer(edit self, root: Int) -> List<Notice> {
-  id = @running(root)
-  if @cluster.nodes[id].tier != :root { fail Refusal.no_server(id) }
-  @cluster.send_reminders(id, :by_receiver)
-  for peer in 0..@cluster.roots {
-    if peer != id { @cluster.send_requests(id, peer) }
-  }
-
+fn Stage.fire_timer(edit self, node: Int, server: Int?) -> List<Notice> {
+  id = @running(node)
+  @cluster.fire_timer(id, @server_for(id, server), :by_receiver)
   note_new_packets(edit @census, @cluster)
 }
 
@@ -280,6 +264,16 @@ fn Stage.in_tier(self, node: Int, tier: Tier) -> Id {
   id = @existing(node)
   if @cluster.nodes[id].tier != tier { fail Refusal.wrong_tier(id, tier) }
   id
+}
+
+// A root's timer names no server, and any other node's names one in the tier above.
+fn Stage.server_for(self, id: Id, server: Int?) -> Id? {
+  match (@cluster.nodes[id].tier, server) {
+    (:root, none) => none
+    (:root, some(_)) => fail Refusal.root_with_server(id)
+    (_, none) => fail Refusal.no_server(id)
+    (tier, some(node)) => @in_tier(node, peer_tier(tier))
+  }
 }
 
 fn Stage.running(self, node: Int) -> Id {
