@@ -2,22 +2,15 @@ import cli
 import ./network { Percent, Positive }
 
 // A `where`'s message can't name a constant, so those below repeat these.
-const max_viewers = 1_000_000
-const max_edges = 10_000
-const max_roots = 100
+pub const max_viewers = 1_000_000
+pub const max_edges = 10_000
+pub const max_roots = 100
 
 type Viewers = Int where it >= 0, "must be at least 0", it <= max_viewers, "must be at most 1000000"
 type Edges = Int where it >= 1, "must be at least 1", it <= max_edges, "must be at most 10000"
 type Roots = Int where it >= 1, "must be at least 1", it <= max_roots, "must be at most 100"
 
-pub table limit_of(option: Str) -> Int? {
-  "--viewers" => max_viewers
-  "--edges"   => max_edges
-  "--roots"   => max_roots
-  else        => none
-}
-
-// Simulates a livestream whose viewers hand their taps to edge servers, and those to roots.
+// All that decides a seeded run. Each field is an option, and its comment is that option's help.
 pub data Settings {
   viewers: Viewers = 5000,  // viewers who come, tap and leave
   taps: u32 = 20,           // taps that each viewer makes
@@ -32,9 +25,6 @@ pub data Settings {
   switch: Percent = 2,      // chance in each tick that a phone or an edge changes server
   vanish: Percent = 0,      // chance that a phone goes offline for good right after its last tap
   seed: u64 = 1,            // the same seed gives the same run
-  trace: Bool = false,      // print every event before the report
-  // play a script instead, with no other option
-  script: cli.FileOrDash? = none,
 }
 
 pub Settings is cli.Cli {
@@ -45,6 +35,5 @@ pub Settings is cli.Cli {
   repeat as "--repeat PERCENT",
   restart as "--restart PERCENT",
   switch as "--switch PERCENT",
-  vanish as "--vanish PERCENT",
-  script as "--script FILE"
+  vanish as "--vanish PERCENT"
 }
