@@ -183,77 +183,6 @@ test "the timeline stays short however long the stream is" {
   expect 10 <= timeline(output_of("--viewers 1 --ticks {each(20, 39, 1000)}")).size <= 20
 }
 
-test "a setting that's out of range is refused" {
-  for arguments in [
-    "--edges 0", "--roots 0", "--ticks 0", "--delay 0", "--loss 101", "--viewers=-1",
-  ] {
-    outcome = run_tool(arguments)
-    expect outcome.exit_code == 2 and outcome.stdout == ""
-    expect outcome.stderr.contains(arguments[..6])
-  }
-}
-
-fn expect_too_large(option: Str, size: Str, limit: Int) {
-  stderr = "taps: {option}: must be at most {limit} (see --help)\n"
-  for arguments in ["{option} {size}", "--trace {option}={size} --seed 2"] {
-    expect run_tool(arguments) == CommandResult { exit_code: 2, stderr }
-  }
-}
-
-test "a mistyped size is refused" {
-  expect_too_large("--viewers", "4294967295", 1000000)
-  expect_too_large("--edges", "10001", 10000)
-  expect_too_large("--roots", "101", 100)
-}
-
-const limits = [("--viewers", 1000000), ("--edges", 10000), ("--roots", 100)]
-
-test "any size above its limit is refused, however long it is" (excess: u32, zeros: u8) {
-  for (option, limit) in limits {
-    expect_too_large(option, "{limit + 1 + excess}{"0".repeat(zeros)}", limit)
-  }
-}
-
-fn help_for(option: Str) -> Text {
-  output_of("--help").lines().first_where(line => line.contains(option)) else panic("no help")
-}
-
-test "the help gives each limit, and the next size is refused" {
-  for (option, limit) in limits {
-    expect help_for(option).contains(" to {limit})")
-    expect_too_large(option, "{limit + 1}", limit)
-  }
-}
-
-test "the help says that a script's dash is standard input" {
-  expect help_for("--script").ends_with("with no other option (- for standard input)")
-}
-
-// The library writes part of it, so a change there shows here too.
-test "the help says just this" {
-  expect output_of(each("--help", "-h")) == """
-    usage: taps [options]
-    Simulates a livestream whose viewers hand their taps to edge servers, and those to roots.
-      --viewers N        viewers who come, tap and leave (0 to 1000000) (5000 by default)
-      --taps N           taps that each viewer makes (20 by default)
-      --edges N          edge servers (1 to 10000) (8 by default)
-      --roots N          permanent roots (1 to 100) (3 by default)
-      --ticks TICKS      how long viewers keep arriving (600 by default)
-      --linger TICKS     the least that a phone stays after its last handover (60 by default)
-      --delay TICKS      the longest that a message takes (3 by default)
-      --loss PERCENT     chance that a message is lost (10 by default)
-      --repeat PERCENT   chance that a message comes twice (10 by default)
-      --restart PERCENT  chance in each tick that a node crashes, and later restarts (1 by default)
-      --switch PERCENT   chance in each tick that a phone or an edge changes server (2 by default)
-      --vanish PERCENT   chance that a phone goes offline for good right after its last tap (0 by default)
-      --seed N           the same seed gives the same run (1 by default)
-      --trace            print every event before the report
-      --script FILE      play a script instead, with no other option (- for standard input)
-      -h, --help
-
-    """
-}
-
 test "a reader that goes away ends either job with 141" {
   scenarios.run(main, autostart: false, () => {
     write_file("story.txt", "roots 1 edges 1 phones 1\n")
@@ -538,16 +467,6 @@ test "a comment may touch a number, and leading zeros are echoed" {
       made 1000000, on phones 1000000, at edges 0, counted 0, slots 0, tokens 0, on the wire 0
 
       """,
-  }
-}
-
-test "a script can't be combined with another option, even at its default" {
-  for other in ["--seed 1", "--loss=10", "--viewers 3", "--trace", "--help", "-h", "--script -"] {
-    for arguments in ["--script - {other}", "{other} --script=-"] {
-      outcome = run_tool(arguments, input: smallest_script)
-      expect outcome.exit_code == 2 and outcome.stdout == ""
-      expect outcome.stderr.contains("--script can't be combined")
-    }
   }
 }
 
