@@ -30,6 +30,93 @@ fn stop_in(lines: Str) -> Text {
   outcome.stderr.trim_prefix("taps: line ").trim_suffix("\n")
 }
 
+// Handovers and goodbyes
+
+test "a script plays a lost confirmation, a switch and an old token" {
+  story = """
+    # The confirmation is lost, the phone switches, and its old token comes again.
+    roots 1 edges 2 phones 1
+
+    tap 3 3
+    timer 3 1
+    deliver 1
+    deliver 3
+    deliver 4
+    lose 5   # the confirmation
+    show
+    tap\t3   2
+    timer 3 2
+    flush
+    timer 1 0
+    timer 2 0
+    flush
+    goodbye 3
+    flush
+    leave 3
+    show 0
+    show 3
+
+    """
+
+  arguments = each("--script story.txt", "--script=story.txt")
+  expect output_of(arguments, files: [("story.txt", story)]) == """
+    > roots 1 edges 2 phones 1
+    > tap 3 3
+    > timer 3 1
+    #1 phone 3 -> edge 1: offer in round 0
+    #2 phone 3 -> edge 1: what's the total?
+    > deliver 1
+    #3 edge 1 -> phone 3: slot 0 is open for round 0
+    > deliver 3
+    #4 phone 3 -> edge 1: token of 3 for slot 0
+    > deliver 4
+    #5 edge 1 -> phone 3: slot 0 was taken
+    > lose 5
+    > show
+    made 3, on phones 0, at edges 3, counted 0, slots 0, tokens 1, on the wire 1
+    > tap 3 2
+    > timer 3 2
+    #6 phone 3 -> edge 1: token of 3 for slot 0
+    #7 phone 3 -> edge 2: offer in round 1
+    #8 phone 3 -> edge 2: what's the total?
+    > flush
+    #9 edge 1 -> phone 3: the total is 3
+    #10 edge 1 -> phone 3: slot 0 was taken
+    #11 edge 2 -> phone 3: slot 0 is open for round 1
+    #12 edge 2 -> phone 3: the total is 0
+    #13 phone 3 -> edge 2: token of 2 for slot 0
+    #14 edge 2 -> phone 3: slot 0 was taken
+    > timer 1 0
+    #15 edge 1 -> root 0: offer in round 0
+    #16 edge 1 -> root 0: what's the total?
+    > timer 2 0
+    #17 edge 2 -> root 0: offer in round 0
+    #18 edge 2 -> root 0: what's the total?
+    > flush
+    #19 root 0 -> edge 1: slot 0 is open for round 0
+    #20 root 0 -> edge 1: the total is 0
+    #21 root 0 -> edge 2: slot 1 is open for round 0
+    #22 root 0 -> edge 2: the total is 0
+    #23 edge 1 -> root 0: token of 3 for slot 0
+    #24 edge 2 -> root 0: token of 2 for slot 1
+    #25 root 0 -> edge 1: slot 0 was taken
+    #26 root 0 -> edge 2: slot 1 was taken
+    > goodbye 3
+    #27 phone 3 -> edge 1: goodbye in round 2
+    #28 phone 3 -> edge 2: goodbye in round 2
+    > flush
+    #29 edge 1 -> phone 3: no slot is left from before round 2
+    #30 edge 2 -> phone 3: no slot is left from before round 2
+    > leave 3
+    > show 0
+    root 0: holds 5, shows 5, slots 0, tokens 0
+    > show 3
+    phone 3: holds 0, shows 5, slots 0, tokens 0
+    made 5, on phones 0, at edges 0, counted 5, slots 0, tokens 0, on the wire 0
+
+    """
+}
+
 test "a crashed phone misses its messages, and then sends its tokens in order of edge" {
   expect_output("""
     > roots 1 edges 2 phones 1
@@ -155,6 +242,92 @@ test "a goodbye clears the slot of a repeated offer, and a phone that has left g
     made 1, on phones 0, at edges 1, counted 0, slots 0, tokens 0, on the wire 0
     """)
 }
+
+test "two edges open a slot for the same taps, and the phone declines the second" {
+  expect_output("""
+    > roots 1 edges 2 phones 1
+    > tap 3 5
+    > timer 3 1
+    #1 phone 3 -> edge 1: offer in round 0
+    #2 phone 3 -> edge 1: what's the total?
+    > timer 3 2
+    #3 phone 3 -> edge 2: offer in round 0
+    #4 phone 3 -> edge 2: what's the total?
+    > flush
+    #5 edge 1 -> phone 3: slot 0 is open for round 0
+    #6 edge 1 -> phone 3: the total is 0
+    #7 edge 2 -> phone 3: slot 0 is open for round 0
+    #8 edge 2 -> phone 3: the total is 0
+    #9 phone 3 -> edge 1: token of 5 for slot 0
+    #10 phone 3 -> edge 2: slot 0 is declined
+    #11 edge 1 -> phone 3: slot 0 was taken
+    > show 1
+    edge 1: holds 5, shows 5, slots 0, tokens 0
+    > show 2
+    edge 2: holds 0, shows 0, slots 0, tokens 0
+    made 5, on phones 0, at edges 5, counted 0, slots 0, tokens 0, on the wire 0
+    """)
+}
+
+test "an edge switches root with its token lost, and that token then comes twice" {
+  expect_output("""
+    > roots 2 edges 1 phones 1
+    > tap 3 4
+    > timer 3 2
+    #1 phone 3 -> edge 2: offer in round 0
+    #2 phone 3 -> edge 2: what's the total?
+    > flush
+    #3 edge 2 -> phone 3: slot 0 is open for round 0
+    #4 edge 2 -> phone 3: the total is 0
+    #5 phone 3 -> edge 2: token of 4 for slot 0
+    #6 edge 2 -> phone 3: slot 0 was taken
+    > timer 2 0
+    #7 edge 2 -> root 0: offer in round 0
+    #8 edge 2 -> root 0: what's the total?
+    > lose 8
+    > deliver 7
+    #9 root 0 -> edge 2: slot 0 is open for round 0
+    > deliver 9
+    #10 edge 2 -> root 0: token of 4 for slot 0
+    > lose 10
+    > tap 3 2
+    > timer 3 2
+    #11 phone 3 -> edge 2: offer in round 1
+    #12 phone 3 -> edge 2: what's the total?
+    > flush
+    #13 edge 2 -> phone 3: slot 1 is open for round 1
+    #14 edge 2 -> phone 3: the total is 4
+    #15 phone 3 -> edge 2: token of 2 for slot 1
+    #16 edge 2 -> phone 3: slot 1 was taken
+    > show
+    made 6, on phones 0, at edges 6, counted 0, slots 1, tokens 1, on the wire 0
+    > timer 2 1
+    #17 edge 2 -> root 0: token of 4 for slot 0
+    #18 edge 2 -> root 1: offer in round 1
+    #19 edge 2 -> root 1: what's the total?
+    > repeat 17
+    #20 edge 2 -> root 0: token of 4 for slot 0
+    > flush
+    #21 root 0 -> edge 2: slot 0 was taken
+    #22 root 1 -> edge 2: slot 0 is open for round 1
+    #23 root 1 -> edge 2: the total is 0
+    #24 root 0 -> edge 2: slot 0 was taken
+    #25 edge 2 -> root 1: token of 2 for slot 0
+    #26 root 1 -> edge 2: slot 0 was taken
+    > timer 0
+    #27 root 0 -> root 1: my count is 4
+    > timer 1
+    #28 root 1 -> root 0: my count is 2
+    > flush
+    > show 0
+    root 0: holds 4, shows 6, slots 0, tokens 0
+    > show 1
+    root 1: holds 2, shows 6, slots 0, tokens 0
+    made 6, on phones 0, at edges 0, counted 6, slots 0, tokens 0, on the wire 0
+    """)
+}
+
+// Expiring a slot
 
 test "a vanished phone's slot expires, and stays gone when its edge restarts" {
   expect_output("""
@@ -293,6 +466,36 @@ test "a phone says goodbye to an edge whose slot has expired" {
     made 2, on phones 0, at edges 2, counted 0, slots 0, tokens 0, on the wire 0
     """)
 }
+
+test "a slot that the phone would decline expires while it's on the wire" {
+  expect_output("""
+    > roots 1 edges 2 phones 1
+    > tap 3 3
+    > timer 3 1
+    #1 phone 3 -> edge 1: offer in round 0
+    #2 phone 3 -> edge 1: what's the total?
+    > lose 2
+    > deliver 1
+    #3 edge 1 -> phone 3: slot 0 is open for round 0
+    > timer 3 2
+    #4 phone 3 -> edge 2: offer in round 0
+    #5 phone 3 -> edge 2: what's the total?
+    > deliver 4
+    #6 edge 2 -> phone 3: slot 0 is open for round 0
+    > deliver 6
+    #7 phone 3 -> edge 2: token of 3 for slot 0
+    > expire 1 3
+    > show 1
+    edge 1: holds 0, shows 0, slots 0, tokens 0
+    > flush
+    #8 phone 3 -> edge 1: slot 0 is declined
+    #9 edge 2 -> phone 3: the total is 0
+    #10 edge 2 -> phone 3: slot 0 was taken
+    made 3, on phones 0, at edges 3, counted 0, slots 0, tokens 0, on the wire 0
+    """)
+}
+
+// Displays
 
 test "a restarted root's total goes on rising while another root is down" {
   expect_output("""
@@ -450,118 +653,6 @@ test "a root's old count doesn't replace a higher one that was heard before a re
     """)
 }
 
-test "two edges open a slot for the same taps, and the phone declines the second" {
-  expect_output("""
-    > roots 1 edges 2 phones 1
-    > tap 3 5
-    > timer 3 1
-    #1 phone 3 -> edge 1: offer in round 0
-    #2 phone 3 -> edge 1: what's the total?
-    > timer 3 2
-    #3 phone 3 -> edge 2: offer in round 0
-    #4 phone 3 -> edge 2: what's the total?
-    > flush
-    #5 edge 1 -> phone 3: slot 0 is open for round 0
-    #6 edge 1 -> phone 3: the total is 0
-    #7 edge 2 -> phone 3: slot 0 is open for round 0
-    #8 edge 2 -> phone 3: the total is 0
-    #9 phone 3 -> edge 1: token of 5 for slot 0
-    #10 phone 3 -> edge 2: slot 0 is declined
-    #11 edge 1 -> phone 3: slot 0 was taken
-    > show 1
-    edge 1: holds 5, shows 5, slots 0, tokens 0
-    > show 2
-    edge 2: holds 0, shows 0, slots 0, tokens 0
-    made 5, on phones 0, at edges 5, counted 0, slots 0, tokens 0, on the wire 0
-    """)
-}
-
-test "an edge switches root with its token lost, and that token then comes twice" {
-  expect_output("""
-    > roots 2 edges 1 phones 1
-    > tap 3 4
-    > timer 3 2
-    #1 phone 3 -> edge 2: offer in round 0
-    #2 phone 3 -> edge 2: what's the total?
-    > flush
-    #3 edge 2 -> phone 3: slot 0 is open for round 0
-    #4 edge 2 -> phone 3: the total is 0
-    #5 phone 3 -> edge 2: token of 4 for slot 0
-    #6 edge 2 -> phone 3: slot 0 was taken
-    > timer 2 0
-    #7 edge 2 -> root 0: offer in round 0
-    #8 edge 2 -> root 0: what's the total?
-    > lose 8
-    > deliver 7
-    #9 root 0 -> edge 2: slot 0 is open for round 0
-    > deliver 9
-    #10 edge 2 -> root 0: token of 4 for slot 0
-    > lose 10
-    > tap 3 2
-    > timer 3 2
-    #11 phone 3 -> edge 2: offer in round 1
-    #12 phone 3 -> edge 2: what's the total?
-    > flush
-    #13 edge 2 -> phone 3: slot 1 is open for round 1
-    #14 edge 2 -> phone 3: the total is 4
-    #15 phone 3 -> edge 2: token of 2 for slot 1
-    #16 edge 2 -> phone 3: slot 1 was taken
-    > show
-    made 6, on phones 0, at edges 6, counted 0, slots 1, tokens 1, on the wire 0
-    > timer 2 1
-    #17 edge 2 -> root 0: token of 4 for slot 0
-    #18 edge 2 -> root 1: offer in round 1
-    #19 edge 2 -> root 1: what's the total?
-    > repeat 17
-    #20 edge 2 -> root 0: token of 4 for slot 0
-    > flush
-    #21 root 0 -> edge 2: slot 0 was taken
-    #22 root 1 -> edge 2: slot 0 is open for round 1
-    #23 root 1 -> edge 2: the total is 0
-    #24 root 0 -> edge 2: slot 0 was taken
-    #25 edge 2 -> root 1: token of 2 for slot 0
-    #26 root 1 -> edge 2: slot 0 was taken
-    > timer 0
-    #27 root 0 -> root 1: my count is 4
-    > timer 1
-    #28 root 1 -> root 0: my count is 2
-    > flush
-    > show 0
-    root 0: holds 4, shows 6, slots 0, tokens 0
-    > show 1
-    root 1: holds 2, shows 6, slots 0, tokens 0
-    made 6, on phones 0, at edges 0, counted 6, slots 0, tokens 0, on the wire 0
-    """)
-}
-
-test "a slot that the phone would decline expires while it's on the wire" {
-  expect_output("""
-    > roots 1 edges 2 phones 1
-    > tap 3 3
-    > timer 3 1
-    #1 phone 3 -> edge 1: offer in round 0
-    #2 phone 3 -> edge 1: what's the total?
-    > lose 2
-    > deliver 1
-    #3 edge 1 -> phone 3: slot 0 is open for round 0
-    > timer 3 2
-    #4 phone 3 -> edge 2: offer in round 0
-    #5 phone 3 -> edge 2: what's the total?
-    > deliver 4
-    #6 edge 2 -> phone 3: slot 0 is open for round 0
-    > deliver 6
-    #7 phone 3 -> edge 2: token of 3 for slot 0
-    > expire 1 3
-    > show 1
-    edge 1: holds 0, shows 0, slots 0, tokens 0
-    > flush
-    #8 phone 3 -> edge 1: slot 0 is declined
-    #9 edge 2 -> phone 3: the total is 0
-    #10 edge 2 -> phone 3: slot 0 was taken
-    made 3, on phones 0, at edges 3, counted 0, slots 0, tokens 0, on the wire 0
-    """)
-}
-
 test "a late total doesn't lower a phone's display" {
   expect_output("""
     > roots 1 edges 1 phones 2
@@ -595,6 +686,8 @@ test "a late total doesn't lower a phone's display" {
     """)
 }
 
+// Steps that are refused
+
 test stop_in {
   "# none;"                  => "3: the first step must be `roots R edges E phones P`"
   "; show"                   => "2: the first step must be `roots R edges E phones P`"
@@ -626,91 +719,6 @@ test "a script is told why a slot can't expire" {
     == "6: phone 3 may yet hear of its slot at edge 2 and fill it, so taps would be lost"
   expect stop_in("{offered}; deliver 1; deliver 5; expire 2 3")
     == "7: phone 3 has a token for its slot at edge 2, so taps would be lost"
-}
-
-test "a script plays a lost confirmation, a switch and an old token" {
-  story = """
-    # The confirmation is lost, the phone switches, and its old token comes again.
-    roots 1 edges 2 phones 1
-
-    tap 3 3
-    timer 3 1
-    deliver 1
-    deliver 3
-    deliver 4
-    lose 5   # the confirmation
-    show
-    tap\t3   2
-    timer 3 2
-    flush
-    timer 1 0
-    timer 2 0
-    flush
-    goodbye 3
-    flush
-    leave 3
-    show 0
-    show 3
-
-    """
-
-  arguments = each("--script story.txt", "--script=story.txt")
-  expect output_of(arguments, files: [("story.txt", story)]) == """
-    > roots 1 edges 2 phones 1
-    > tap 3 3
-    > timer 3 1
-    #1 phone 3 -> edge 1: offer in round 0
-    #2 phone 3 -> edge 1: what's the total?
-    > deliver 1
-    #3 edge 1 -> phone 3: slot 0 is open for round 0
-    > deliver 3
-    #4 phone 3 -> edge 1: token of 3 for slot 0
-    > deliver 4
-    #5 edge 1 -> phone 3: slot 0 was taken
-    > lose 5
-    > show
-    made 3, on phones 0, at edges 3, counted 0, slots 0, tokens 1, on the wire 1
-    > tap 3 2
-    > timer 3 2
-    #6 phone 3 -> edge 1: token of 3 for slot 0
-    #7 phone 3 -> edge 2: offer in round 1
-    #8 phone 3 -> edge 2: what's the total?
-    > flush
-    #9 edge 1 -> phone 3: the total is 3
-    #10 edge 1 -> phone 3: slot 0 was taken
-    #11 edge 2 -> phone 3: slot 0 is open for round 1
-    #12 edge 2 -> phone 3: the total is 0
-    #13 phone 3 -> edge 2: token of 2 for slot 0
-    #14 edge 2 -> phone 3: slot 0 was taken
-    > timer 1 0
-    #15 edge 1 -> root 0: offer in round 0
-    #16 edge 1 -> root 0: what's the total?
-    > timer 2 0
-    #17 edge 2 -> root 0: offer in round 0
-    #18 edge 2 -> root 0: what's the total?
-    > flush
-    #19 root 0 -> edge 1: slot 0 is open for round 0
-    #20 root 0 -> edge 1: the total is 0
-    #21 root 0 -> edge 2: slot 1 is open for round 0
-    #22 root 0 -> edge 2: the total is 0
-    #23 edge 1 -> root 0: token of 3 for slot 0
-    #24 edge 2 -> root 0: token of 2 for slot 1
-    #25 root 0 -> edge 1: slot 0 was taken
-    #26 root 0 -> edge 2: slot 1 was taken
-    > goodbye 3
-    #27 phone 3 -> edge 1: goodbye in round 2
-    #28 phone 3 -> edge 2: goodbye in round 2
-    > flush
-    #29 edge 1 -> phone 3: no slot is left from before round 2
-    #30 edge 2 -> phone 3: no slot is left from before round 2
-    > leave 3
-    > show 0
-    root 0: holds 5, shows 5, slots 0, tokens 0
-    > show 3
-    phone 3: holds 0, shows 5, slots 0, tokens 0
-    made 5, on phones 0, at edges 0, counted 5, slots 0, tokens 0, on the wire 0
-
-    """
 }
 
 test "a goodbye is refused while a copy of an offer is on the wire" {
@@ -858,6 +866,8 @@ test "a root can't expire a slot" {
 
   expect_refusal(output, "expire 0 1", "line 8: root 0 isn't one of the edges")
 }
+
+// Reading a script
 
 test "a script with no steps is refused at the line after its last" {
   for (input, line) in [("", 1), ("# No steps.\n\n", 3)] {
