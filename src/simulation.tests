@@ -104,6 +104,8 @@ fn Run.expect_phones_leave_on_time(self) {
   expect @events.count(event => event is :left(_)) == @settings.viewers
 }
 
+// Totals
+
 test "a calm stream counts every tap, and leaves no bookkeeping" (seed: u64) {
   run = play(Settings { ..calm, seed })
   run.expect_servers_show(60)
@@ -125,42 +127,6 @@ test "a stream counts every tap under any faults" (
   run = play(Settings { ..small, seed, edges, roots, delay, linger, loss, repeat, restart, switch })
   run.expect_servers_show(60)
   expect run.cluster.nodes.all(node => node.tokens.is_empty())
-}
-
-test "every kind of node crashes, and does nothing until it restarts" {
-  run = play(Settings { ..calm, restart: 10 })
-  run.expect_servers_show(60)
-
-  var down = Set<Id>(), tiers = Set<Text>()
-  for event in run.events {
-    match event {
-      :crashed(id) => {
-        down.add(id)
-        tiers.add(run.cluster.nodes[id].tier.name)
-      }
-      :restarted(id) => down.swap_remove(id)
-      :delivered(message) => expect not down.has(message.to)
-      :tapped(id) => expect not down.has(id)
-      else => {}
-    }
-  }
-
-  expect tiers.size == 3
-}
-
-test "phones and edges switch servers, and the slots that they leave behind are cleared" {
-  run = play(Settings { ..calm, switch: 30 })
-  run.expect_servers_show(60)
-  expect run.cluster.nodes.all(node => node.slots.is_empty())
-  expect run.events.any(event => event is :delivered(message) and message.body is :declined(_))
-  for tier in [Tier.phone, :edge] {
-    expect run.events.any(event => event is :switched(id, _) and run.cluster.nodes[id].tier == tier)
-  }
-}
-
-test "a node leaves a silent server, and stays with one that answers" {
-  expect play(Settings { ..calm, loss: 100 }).events.any(event => event is :switched(_, _))
-  expect not play(calm).events.any(event => event is :switched(_, _))
 }
 
 test "when phones vanish, the count has exactly the tokens that reached an edge" (
@@ -191,9 +157,90 @@ test "a stream with no viewers or no taps ends with nothing counted" {
   run.expect_servers_show(0)
 }
 
+test "a root always shows its own count, plus the highest that has reached it from each other" (
+  seed: u64,
+  loss: Percent,
+  repeat: Percent,
+) {
+  var highest = [[0; 3]; 3]  // by the root that heard, and the root that told it
+  for Tick { after, events, .. } in play(Settings { ..crashing, seed, loss, repeat }).ticks {
+    for event in events {
+      if event is :delivered(Message { from, to, body: :root_count(count) }) {
+        highest[to][from] = max(highest[to][from], count)
+      }
+    }
+
+    for id, told in highest {
+      root = after.cluster.nodes[id]
+      expect root.shown == root.held + told.sum()
+    }
+  }
+}
+
+// The course of a stream
+
 test "the seed decides the run" {
   expect play(small).events == play(small).events
   expect play(small).events != play(Settings { ..small, seed: 2 }).events
+}
+
+test "viewers arrive throughout the first ticks, and tap in about half of theirs" {
+  run = play(Settings { ..calm, viewers: 60, taps: 20, ticks: 5, linger: 0 })
+  expect Set.of(run.ticks_of(event => event is :arrived(_))).keys() == [1, 2, 3, 4, 5]
+
+  var arrived_at = Map<Id, Int>(), ticks_spent = Map<Id, Int>()
+  for Tick { after, events, .. } in run.ticks {
+    for event in events {
+      if event is :arrived(id) { arrived_at[id] = after.now }
+      if event is :tapped(id) { ticks_spent[id] = after.now - arrived_at[id] + 1 }
+    }
+  }
+
+  expect 2200 < ticks_spent.values().sum() < 2600  // for 1,200 taps
+}
+
+test "the stream ends when its ticks have passed and its last tap is made" {
+  // In the first, the taps end well before the ticks do. In the second, they end well after.
+  settings = each(Settings { ..calm, viewers: 1, ticks: 500 }, Settings { ..small, ticks: 1 })
+  run = play(settings)
+  last_tap = run.ticks_of(event => event is :tapped(_)).max() else panic("no taps")
+  expect run.ticks_of(event => event is :stream_ended) == [max(last_tap, Int(settings.ticks))]
+}
+
+test "the faults stop when the stream ends" (seed: u64) {
+  stormy = Settings { ..small, seed, loss: 50, repeat: 50, restart: 20, switch: 50 }
+  for Tick { before, after, events } in play(stormy).ticks {
+    if before.is_live { continue }
+    for event in events {
+      expect event is not :lost(_) | :repeated(_) | :crashed(_)
+
+      // A node may still leave a server that has been silent for three periods of 7 ticks.
+      if event is :switched(id, _) { expect after.now - before.hosts[id].last_heard > 21 }
+    }
+  }
+}
+
+// Crashes
+
+test "every kind of node crashes, and does nothing until it restarts" {
+  run = play(Settings { ..calm, restart: 10 })
+  run.expect_servers_show(60)
+
+  var down = Set<Id>(), tiers = Set<Text>()
+  for event in run.events {
+    match event {
+      :crashed(id) => {
+        down.add(id)
+        tiers.add(run.cluster.nodes[id].tier.name)
+      }
+      :restarted(id) => down.swap_remove(id)
+      :delivered(message) => expect not down.has(message.to)
+      :tapped(id) => expect not down.has(id)
+      else => {}
+    }
+  }
+
+  expect tiers.size == 3
 }
 
 test "a restarted node has forgotten nothing, not even the other roots' counts" {
@@ -217,26 +264,6 @@ test "a restarted node has forgotten nothing, not even the other roots' counts" 
   }
 
   expect roots_that_had_heard > 10 and kept_slots > 0 and kept_tokens > 0
-}
-
-test "a root always shows its own count, plus the highest that has reached it from each other" (
-  seed: u64,
-  loss: Percent,
-  repeat: Percent,
-) {
-  var highest = [[0; 3]; 3]  // by the root that heard, and the root that told it
-  for Tick { after, events, .. } in play(Settings { ..crashing, seed, loss, repeat }).ticks {
-    for event in events {
-      if event is :delivered(Message { from, to, body: :root_count(count) }) {
-        highest[to][from] = max(highest[to][from], count)
-      }
-    }
-
-    for id, told in highest {
-      root = after.cluster.nodes[id]
-      expect root.shown == root.held + told.sum()
-    }
-  }
 }
 
 test "a crash loses the node's unsent messages, and it sends none while it's down" {
@@ -295,20 +322,7 @@ test "a crashed node is down for 1 to 20 ticks" {
   expect downtimes.keys().sorted() == List.filled_by(20, at => at + 1)
 }
 
-test "viewers arrive throughout the first ticks, and tap in about half of theirs" {
-  run = play(Settings { ..calm, viewers: 60, taps: 20, ticks: 5, linger: 0 })
-  expect Set.of(run.ticks_of(event => event is :arrived(_))).keys() == [1, 2, 3, 4, 5]
-
-  var arrived_at = Map<Id, Int>(), ticks_spent = Map<Id, Int>()
-  for Tick { after, events, .. } in run.ticks {
-    for event in events {
-      if event is :arrived(id) { arrived_at[id] = after.now }
-      if event is :tapped(id) { ticks_spent[id] = after.now - arrived_at[id] + 1 }
-    }
-  }
-
-  expect 2200 < ticks_spent.values().sum() < 2600  // for 1,200 taps
-}
+// Leaving
 
 test "a phone stays until its last token is confirmed, and then lingers and says goodbye" {
   linger = each(0, 1, 7, 45, 200)
@@ -424,6 +438,8 @@ test "a phone says goodbye in the first period after ten delays of lingering" {
   expect Set.of(waits.values()).keys().sorted() == [30, 31, 32, 33, 34, 35, 36]
 }
 
+// Messages
+
 test "an edge never sends a phone more messages than it has received from it" (
   seed: u64,
   linger: ShortStay,
@@ -479,25 +495,21 @@ test "a message only misses a node that's online if its sender has just crashed 
   }
 }
 
-test "the stream ends when its ticks have passed and its last tap is made" {
-  // In the first, the taps end well before the ticks do. In the second, they end well after.
-  settings = each(Settings { ..calm, viewers: 1, ticks: 500 }, Settings { ..small, ticks: 1 })
-  run = play(settings)
-  last_tap = run.ticks_of(event => event is :tapped(_)).max() else panic("no taps")
-  expect run.ticks_of(event => event is :stream_ended) == [max(last_tap, Int(settings.ticks))]
+// Timers and switching
+
+test "phones and edges switch servers, and the slots that they leave behind are cleared" {
+  run = play(Settings { ..calm, switch: 30 })
+  run.expect_servers_show(60)
+  expect run.cluster.nodes.all(node => node.slots.is_empty())
+  expect run.events.any(event => event is :delivered(message) and message.body is :declined(_))
+  for tier in [Tier.phone, :edge] {
+    expect run.events.any(event => event is :switched(id, _) and run.cluster.nodes[id].tier == tier)
+  }
 }
 
-test "the faults stop when the stream ends" (seed: u64) {
-  stormy = Settings { ..small, seed, loss: 50, repeat: 50, restart: 20, switch: 50 }
-  for Tick { before, after, events } in play(stormy).ticks {
-    if before.is_live { continue }
-    for event in events {
-      expect event is not :lost(_) | :repeated(_) | :crashed(_)
-
-      // A node may still leave a server that has been silent for three periods of 7 ticks.
-      if event is :switched(id, _) { expect after.now - before.hosts[id].last_heard > 21 }
-    }
-  }
+test "a node leaves a silent server, and stays with one that answers" {
+  expect play(Settings { ..calm, loss: 100 }).events.any(event => event is :switched(_, _))
+  expect not play(calm).events.any(event => event is :switched(_, _))
 }
 
 test "a node repeats itself once a period, and switches server after three periods of silence" {
