@@ -319,16 +319,14 @@ pub fn Cluster.deliver(edit self, packet: PacketId) {
 
 // Drops a packet that will never arrive, and returns its message.
 pub fn Cluster.lose(edit self, packet: PacketId) -> ignorable Message {
-  require @wire.has(packet)
-  claim result == old @wire[packet]
+  claim (old @wire).get(packet) == result
   claim every other, message in @wire { other != packet and (old @wire).get(other) == message }
 
   @take_off_wire(packet)
 }
 
 fn Cluster.take_off_wire(edit self, packet: PacketId) -> Message {
-  require @wire.has(packet)
-  claim result == old @wire[packet]
+  claim (old @wire).get(packet) == result
   claim every other: PacketId {
     @wire.get(other) == if other == packet { none } else { (old @wire).get(other) }
   }

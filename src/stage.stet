@@ -112,23 +112,24 @@ pub fn Stage.play(edit self, step: Step) -> List<Notice> {
     }
   }
 
+  var notices = List<Notice>()
   match step {
     :tap(phone, times) => @cluster.tap(@running_phone(phone), times)
-    :timer(node, server) => return @fire_timer(node, server)
-    :deliver(packet) => return @deliver(@on_wire(packet))
+    :timer(node, server) => @fire_timer(node, server, edit notices)
+    :deliver(packet) => @deliver(@on_wire(packet), edit notices)
     :lose(packet) => @lose(@on_wire(packet))
-    :repeat(packet) => return @repeat(@on_wire(packet))
-    :flush => return @flush()
+    :repeat(packet) => @repeat(@on_wire(packet), edit notices)
+    :flush => @flush(edit notices)
     :crash(node) => @crash(node)
     :restart(node) => @restart(node)
-    :goodbye(phone) => return @say_goodbye(phone)
+    :goodbye(phone) => @say_goodbye(phone, edit notices)
     :leave(phone) => @leave(phone)
     :expire(edge, phone) => @expire(edge, phone)
-    :show_node(node) => return [:node(@existing(node))]
-    :show_summary => return [:summary(@summary())]
+    :show_node(node) => notices.push(:node(@existing(node)))
+    :show_summary => notices.push(:summary(@summary()))
   }
 
-  []
+  notices
 }
 
 pub fn Stage.summary(self) -> Summary {
@@ -146,22 +147,27 @@ pub fn Stage.summary(self) -> Summary {
   }
 }
 
-fn Stage.fire_timer(edit self, node: Int, server: Int?) -> List<Notice> {
+fn Stage.fire_timer(edit self, node: Int, server: Int?, edit notices: List<Notice>) {
   id = @running(node)
   @cluster.fire_timer(id, @server_for(id, server), :by_receiver)
-  note_new_packets(edit @census, @cluster)
+  note_new_packets(edit @census, @cluster, edit notices)
 }
 
-fn Stage.deliver(edit self, packet: PacketId) -> List<Notice> {
+fn Stage.deliver(edit self, packet: PacketId, edit notices: List<Notice>) {
   message = @cluster.wire[packet]
   if @presence[message.to] != :running {
     @lose(packet)
-    return [:dropped(packet, message)]
+    notices.push(:dropped(packet, message))
+    return
   }
 
   @cluster.deliver(packet)
+
+  // A phone that has left still may, so no server has a slot for it. This saves a long search.
+  prove every id, presence in @presence { presence != :left or @cluster.may_leave(id) }
+
   @census.remove(packet, message)
-  note_new_packets(edit @census, @cluster)
+  note_new_packets(edit @census, @cluster, edit notices)
 }
 
 fn Stage.lose(edit self, packet: PacketId) {
@@ -169,24 +175,20 @@ fn Stage.lose(edit self, packet: PacketId) {
   @census.remove(packet, message)
 }
 
-fn Stage.repeat(edit self, packet: PacketId) -> List<Notice> {
+fn Stage.repeat(edit self, packet: PacketId, edit notices: List<Notice>) {
   _ = @cluster.repeat(packet)
-  note_new_packets(edit @census, @cluster)
+  note_new_packets(edit @census, @cluster, edit notices)
 }
 
-fn Stage.flush(edit self) -> List<Notice> {
+fn Stage.flush(edit self, edit notices: List<Notice>) {
   claim @cluster.wire.is_empty() and @cluster.made == old @cluster.made
 
-  var notices = List<Notice>()
-
   // A reply gets the highest number yet, so one pass upward meets every message in order.
-  var packet = @cluster.wire.keys().min() else return notices
+  var packet = @cluster.wire.keys().min() else return
   while not @cluster.wire.is_empty() {
-    if @cluster.wire.has(packet) { notices.append(@deliver(packet)) }
+    if @cluster.wire.has(packet) { @deliver(packet, edit notices) }
     packet += 1
   }
-
-  notices
 }
 
 fn Stage.crash(edit self, node: Int) {
@@ -200,14 +202,14 @@ fn Stage.restart(edit self, node: Int) {
   @presence[id] = :running
 }
 
-fn Stage.say_goodbye(edit self, phone: Int) -> List<Notice> {
+fn Stage.say_goodbye(edit self, phone: Int, edit notices: List<Notice>) {
   id = @finished_phone(phone)
 
   // A phone can't see the wire. This stands in for its wait until no offer can still arrive.
   if @census.has_offer_from(id, @cluster) { fail Refusal.offer_on_wire(id) }
 
   @cluster.send_goodbyes(id, :by_receiver)
-  note_new_packets(edit @census, @cluster)
+  note_new_packets(edit @census, @cluster, edit notices)
 }
 
 fn Stage.leave(edit self, phone: Int) {
@@ -229,23 +231,19 @@ fn Stage.expire(edit self, server: Int, sender: Int) {
   @cluster.expire(edge, phone)
 }
 
-// Counts the packets that have just been sent, and returns a notice of each.
-fn note_new_packets(edit census: Census, cluster: Cluster) -> List<Notice> {
+// Counts the packets that have just been sent, and adds a notice of each.
+fn note_new_packets(edit census: Census, cluster: Cluster, edit notices: List<Notice>) {
   proved require is_right_so_far(census, cluster)
   claim is_census_of(census, cluster)
 
-  first = census.first_uncounted
-  var notices = List<Notice>()
-  notices.reserve(cluster.next_packet - first)
-  for packet in first..cluster.next_packet {
+  notices.reserve(cluster.next_packet - census.first_uncounted)
+  for packet in census.first_uncounted..cluster.next_packet {
     invariant is_right_so_far(census, cluster) and census.first_uncounted == packet
 
     message = cluster.wire[packet]
     census.add(message)
     notices.push(:sent(packet, message))
   }
-
-  notices
 }
 
 // Each of the rest checks a number from the script, and returns it if it's fit for the step.

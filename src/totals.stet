@@ -65,10 +65,16 @@ fn in_untaken_tokens(cluster: Cluster, sender: Node) -> Int {
   claim result == cluster.nodes.sum(server => tally.untaken(sender, server))
 
   proof tally.untaken_by_token(sender, cluster.nodes, sender.tokens.size)
-  sender.tokens.entry_list().sum(entry => {
-    token = entry.value
-    if cluster.nodes[entry.key].has_open_slot(sender.id, token.slot) { token.count } else { 0 }
-  })
+  var taps = 0
+  for server, token in sender.tokens {
+    spec done = sender.tokens.entry_list()[..sender.tokens.size - _rest.size()]
+
+    invariant taps == done.sum(entry => tally.untaken(sender, cluster.nodes[entry.key]))
+
+    if cluster.nodes[server].has_open_slot(sender.id, token.slot) { taps += token.count }
+  }
+
+  taps
 }
 
 // Whether the servers have nothing left to tell each other.
