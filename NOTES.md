@@ -24,9 +24,7 @@ No seeded run and no script may break these.
    crashes and restarts.
 
 ## Other rules
-- A token can only go to the server that opened its slot, even after a switch. Later taps go to the
-  new server meanwhile.
-- A phone's display rises at once with its own taps. Displays may lag, and needn't agree mid-stream.
+- After a switch, later taps go to the new server, even while a token waits for the old one.
 
 ### In a script
 - Lines may end in CR LF, a leading byte-order mark is skipped, and a comment may hold any bytes.
@@ -43,16 +41,14 @@ No seeded run and no script may break these.
   until its sender forgets it, though its taps may have been taken.
 
 ### In a seeded run
-- Viewers arrive at random during the first `--ticks` ticks. Each taps in about half of its ticks
-  until it has made `--taps` taps.
+- Viewers arrive at random during the first `--ticks` ticks, and their phones are numbered in that
+  order. Each taps in about half of its ticks until it has made `--taps` taps.
 - Unless it vanishes, a phone stays until its last token is confirmed, and then lingers for at least
   `--linger` ticks. Ticks in which it's down don't count, and a crash doesn't start the count again.
   It answers all that has reached it before it goes.
 - After lingering for ten times `--delay`, a phone says goodbye once a period to each edge that it
   made an offer to, until that edge answers. A slot that it never filled or declined stays open
   until that goodbye.
-- A vanished phone's taps are stranded, and don't count, if they reached no edge. Those in a token
-  that an edge took do count, though the phone may still have that token.
 - The stream ends when `--ticks` have passed and the last tap is made. Losses, repeats, crashes and
   random switches stop then, and the run goes on until the servers agree and the wire is empty.
   It doesn't wait for a crashed server whose saved state already agrees.
@@ -62,6 +58,4 @@ No seeded run and no script may break these.
 - A crashed node is down for 1 to 20 ticks. It keeps its counts, slots, tokens and display, and the
   goodbyes that it owes. It loses its unsent messages, its timer, its choice of server and how long
   that server has been silent.
-- The timeline has at most 20 rows. Each "shows" column is the highest display in that tier, and
-  phones that have gone are still included there and under "tokens".
-- "Most slots at edges at once" is the most that were open at the end of any tick.
+- The timeline has at most 20 rows.
